@@ -1,0 +1,51 @@
+// Returns the pattern with its mistake marked, and then the message.
+fn mistake_in(pattern: Str) -> Text {
+  _ = parse(pattern) catch mistake {
+    Span { start, end } = mistake.span
+    return "{pattern[..start]}<{pattern[start..end]}>{pattern[end..]}: {mistake.message}"
+  }
+
+  "no mistake"
+}
+
+test "a bracket holds ranges, text and other brackets" {
+  inner: Node = :bracket(Span { start: 7, end: 10 }, [:sequence([:text("b")])])
+  choices: List<Node> = [:range(ranges.parse("1-3")), :sequence([:text("a"), inner]), :sequence([])]
+  expect parse("w[1-3,a[b],]")
+    == :sequence([:text("w"), :bracket(Span { start: 1, end: 12 }, choices)])
+}
+
+test "a dash that isn't in a range is text" {
+  expect mistake_in(each("10-0-0-1", "[us-east,a-1,a-bc]", "a[-b,]", "[1[-]a]")) == "no mistake"
+}
+
+test "brackets have to match" {
+  expect mistake_in("a[b[c],d")
+    == "a<[>b[c],d: this bracket has no ']' before the next space or the end of the line"
+  expect mistake_in("a[1-3").starts_with("a<[>1-3: this bracket has no ']'")
+  expect mistake_in("a[b]]") == "a[b]<]>: this ']' has no '[' to close"
+  expect mistake_in("a[]") == "a<[]>: this bracket is empty"
+}
+
+test "a character that can't be in a name is refused" {
+  expect mistake_in("a,b")
+    == "a<,>b: a comma belongs inside a bracket; put a space between patterns"
+  expect mistake_in("w[é]")
+    == "w[<é>]: a name can only have ASCII letters, digits, '-', '.' and '_'"
+}
+
+test "a slip in a range isn't taken for a name" {
+  slip = each("1-", "1..5", "a-f", "1-3x", "1-l0", "1-9:2")
+  expect mistake_in("w[0,{slip}]") == "w[0,<{slip}>]: {ranges.Flaw.malformed.message}"
+  expect mistake_in("w[9-1]") == "w[<9-1>]: this range ends before it starts"
+}
+
+test "no name can be empty" {
+  pattern = each("", "[a,]", "[,a][b,[,c]]")
+  expect mistake_in(pattern) == "<{pattern}>: one of this pattern's names would be empty"
+}
+
+test "brackets nest 1,000 deep" {
+  expect mistake_in("[".repeat(1000) + "a" + "]".repeat(1000)) == "no mistake"
+  expect mistake_in("[".repeat(1001) + "a" + "]".repeat(1001)).ends_with("more than 1,000 deep")
+}
