@@ -1,0 +1,50 @@
+// Words the errors, each of which shows a pattern and underlines a part of it.
+import big { Nat }
+import printf
+import ./sizes { Limit, TooLarge }
+import ./syntax { Mistake, Span }
+
+// A pattern as the user wrote it. It has a line number if it came from standard input.
+pub data Source { text: Text, line: Int? = none }
+
+const context_width = 30  // How much of a long pattern is shown on each side of the underline.
+const underline_width = 40
+const most_exact_digits = 30
+
+pub fn mistake(source: Source, found: Mistake) -> Text {
+  "{place(source, found.span)}: {found.message}\n{underlined(source.text, found.span)}"
+}
+
+pub fn too_large(source: Source, excess: TooLarge, limit: Limit) -> Text {
+  span = excess.bracket else Span { start: 0, end: source.text.size }
+  culprit = if excess.bracket is none { "pattern" } else { "bracket" }
+  "{place(source, span)}: this {culprit} pushes the size over the limit of {limit.with_commas()}\n"
+    + "{underlined(source.text, span)}\n"
+    + "The full size is {amount(excess.total)} names, before exclusions. --limit sets the limit."
+}
+
+fn amount(count: Nat) -> Text {
+  digits = count.decimal()
+  if digits.size <= most_exact_digits { return digits.with_commas() }
+  "at least {digits[..1]}.{digits[1..3]} x 10^{digits.size - 1}"
+}
+
+// A byte is a column here, since the parser stops at the first character that isn't ASCII.
+fn place(source: Source, span: Span) -> Text {
+  column = "column {span.start + 1}"
+  if source.line is some(line) { "line {line}, {column}" } else { column }
+}
+
+fn underlined(text: Str, span: Span) -> Text {
+  before = shortened(text[..span.start], head: 0, tail: context_width)
+  marked = shortened(text[span.start..span.end], underline_width / 2, underline_width / 2)
+  after = shortened(text[span.end..], head: context_width, tail: 0)
+  excerpt = printf.replace_control_chars(before + marked + after)
+  "  {excerpt}\n  {" ".repeat(before.size)}{"^".repeat(marked.char_count())}"
+}
+
+// Keeps a text's first and last bytes, with dots for what's between them.
+fn shortened(text: Str, head: Size, tail: Size) -> Text {
+  if text.size <= head + "...".size + tail { return text }
+  "{text.first_bytes(head)}...{text.last_bytes(tail)}"
+}
