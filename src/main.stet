@@ -3,6 +3,7 @@ import cli
 import io
 import ./odometer { Odometer }
 import ./request { Refusal, Request }
+import ./sieve { Sieve }
 import ./sizes { Limit }
 
 // Prints the hostnames that patterns stand for, one per line.
@@ -34,8 +35,11 @@ fn read_request(options: Options) -> Request {
 }
 
 fn print_names(wanted: Request) {
+  var sieve = Sieve()
   for pattern in wanted.patterns {
-    for name in Odometer(pattern) { Console.print(name) }
+    for name in Odometer(pattern) {
+      if sieve.admit(name) { Console.print(name) }
+    }
   }
 }
 

@@ -21,6 +21,15 @@ test "patterns come from the arguments, or else from standard input" with scenar
   })
 }
 
+test "a name comes out once, where it first comes up" with scenarios {
+  with_tool(() => {
+    expect run_command("'n[3-4,1-5]' n2 n6") == prints("n3 n4 n1 n2 n5 n6")
+    expect run_command("'[1,11][1,11]'") == prints("11 111 1111")
+    expect run_command("Web1 'web[1-2]'") == prints("Web1 web2")
+    expect run_command("'web[7,07,007-007]'") == prints("web7 web07 web007")
+  })
+}
+
 test "a pattern that's over the limit prints no names, and shows its bracket" with scenarios {
   with_tool(() => {
     expect run_command("-l 4 'a[1-2][x,y]'") == prints("a1x a1y a2x a2y")
