@@ -18,7 +18,7 @@ pub type Node =
 
 pub data Mistake { span: Span, message: Text }
 
-const digits = ascii_set("0123456789")
+pub const digits = ascii_set("0123456789")
 const name_bytes = ascii_set_where(c => c is 'a'..='z' | 'A'..='Z' | '0'..='9' | '-' | '.' | '_')
 const choice_ends = ascii_set(",]")
 
