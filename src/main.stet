@@ -11,17 +11,22 @@ import ./sizes { Limit }
 //   [east,west]      choices, which can nest: [db,web[1,2]]
 //   [1-20]           a range; [001-020] keeps its zeros
 //   [1-20/2]         a range with a step
+//   !PATTERN         an exclusion, which applies to all the other patterns
 //
-// Put patterns in single quotes, as in: hostrange 'web[01-20/2].[east,west]'
+// Put patterns in single quotes, as in: hostrange 'web[01-20/2].[east,west]' '!web07.east'
 data Options {
   patterns: List<Text>,      // with none, they're read from standard input
+  exclude: List<Text>,       // leave out these names, as !PATTERN does
   limit: Limit = 1_000_000,  // print nothing if there are more than N names before exclusions
 }
 
-Options is cli.Cli { patterns as "PATTERN", limit as "-l --limit N" }
+Options is cli.Cli {
+  patterns as "PATTERN", exclude as "-x --exclude PATTERN", limit as "-l --limit N"
+}
 
 fn read_request(options: Options) -> Request {
   var wanted = Request()
+  for argument in options.exclude { wanted.exclude(argument) }
   for argument in options.patterns { wanted.add(argument) }
   if options.patterns.is_empty() {
     var line_number = 0
@@ -35,7 +40,7 @@ fn read_request(options: Options) -> Request {
 }
 
 fn print_names(wanted: Request) {
-  var sieve = Sieve()
+  var sieve = Sieve(wanted.exclusions)
   for pattern in wanted.patterns {
     for name in Odometer(pattern) {
       if sieve.admit(name) { Console.print(name) }

@@ -30,6 +30,39 @@ test "a name comes out once, where it first comes up" with scenarios {
   })
 }
 
+test "an exclusion applies to every pattern, before it or after it" with scenarios {
+  with_tool(() => {
+    expect run_command("'!n2' 'n[1-9]' '!n[4-8/2]' n2 n4") == prints("n1 n3 n5 n7 n9")
+    expect run_command("-x 'n1 n[3-4]' --exclude '!n6'", input: "n[1-7] !n7") == prints("n2 n5")
+    expect run_command("-x 'n1 # was n2\nn3' 'n[1-4]'") == prints("n2 n4")
+    expect run_command("a '!a' '!absent'") == prints("")
+  })
+}
+
+test "an exclusion ignores case, and doesn't ignore padding" with scenarios {
+  with_tool(() => {
+    expect run_command("'[web,DB][1-3]' '!WEB1' '!db1' '![Web,db]2'") == prints("web3 DB3")
+    expect run_command("'web[7,07,007]' '!web7' '!web[01-99]'") == prints("web007")
+  })
+}
+
+test "exclusions neither add to the size nor take from it" with scenarios {
+  with_tool(() => {
+    expect run_command("-l 3 'n[1-3]' '!n[2-{"9".repeat(40)}]'") == prints("n1")
+    expect run_command("-l 3 'n[1-4]' '!n[2-4]'").exit_code == 1
+  })
+}
+
+test "a mistake in an exclusion prints no names" with scenarios {
+  with_tool(() => {
+    expect run_command("n1 '!n[9-1]'")
+      == refuses(2, ["column 4: this range ends before it starts", "  !n[9-1]", "     ^^^"])
+    refused =
+      run_command(each("n1 -x 'n[1'", "n1 ! n1", "'n[1-3,!2]'", "'n[1-3]!n2'", "n1 -x n1,n2"))
+    expect refused.exit_code == 2 and refused.stdout == ""
+  })
+}
+
 test "a pattern that's over the limit prints no names, and shows its bracket" with scenarios {
   with_tool(() => {
     expect run_command("-l 4 'a[1-2][x,y]'") == prints("a1x a1y a2x a2y")

@@ -1,4 +1,4 @@
-// Gathers the patterns of one run.
+// Gathers the patterns and exclusions of one run.
 import ./messages { Source }
 import ./sizes { Limit }
 import ./syntax { Node }
@@ -9,17 +9,28 @@ pub type Refusal = malformed(Text) | too_large(Text)
 pub type Request {
   pub readonly patterns: List<Node> = [],
   sources: List<Source> = [],  // Where each of the patterns came from.
+  pub readonly exclusions: List<Node> = [],
 }
 
 pub fn Request.new() -> Request { Request {} }
 
-// Adds the patterns in an argument, or in a line of standard input.
+// Adds the patterns in an argument, or in a line of standard input. One that starts with ! is an
+// exclusion.
 pub fn Request.add(edit self, text: Str, line: Int? = none) {
   for word in words_outside_comments(text) {
     source = Source { text: word, line }
-    @patterns.push(parse(source))
-    @sources.push(source)
+    if word.starts_with("!") {
+      @exclusions.push(parse(source))
+    } else {
+      @patterns.push(parse(source))
+      @sources.push(source)
+    }
   }
+}
+
+// Adds every pattern in the text as an exclusion, whether or not it starts with !.
+pub fn Request.exclude(edit self, text: Str) {
+  for word in words_outside_comments(text) { @exclusions.push(parse(Source { text: word })) }
 }
 
 pub fn Request.check_size(self, limit: Limit) {

@@ -1,6 +1,6 @@
 // The pattern language, and its parser.
 //
-//     pattern  = sequence
+//     pattern  = [ "!" ] sequence
 //     sequence = { text | bracket }
 //     bracket  = "[" choice { "," choice } "]"
 //     choice   = range | sequence
@@ -22,9 +22,11 @@ pub const digits = ascii_set("0123456789")
 const name_bytes = ascii_set_where(c => c is 'a'..='z' | 'A'..='Z' | '0'..='9' | '-' | '.' | '_')
 const choice_ends = ascii_set(",]")
 
+// A leading ! is skipped. What it means is up to the caller.
 pub fn parse(pattern: Str) -> Node {
   whole = Span { start: 0, end: pattern.size }
   var input = scan.new(pattern)
+  _ = input.eat("!")
   root = parse_sequence(edit input) catch TooDeep(_) {
     fail Mistake { span: whole, message: "brackets are nested more than 1,000 deep" }
   }
@@ -107,6 +109,7 @@ fn unexpected_character(input: Scanner) -> Mistake {
 table objection(character: Char) -> Str {
   ']'  => "this ']' has no '[' to close"
   ','  => "a comma belongs inside a bracket; put a space between patterns"
+  '!'  => "an exclusion is a pattern of its own, as in: web[1-9] !web[4-5]"
   else => "a name can only have ASCII letters, digits, '-', '.' and '_'"
 }
 
