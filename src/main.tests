@@ -1,5 +1,6 @@
 // These tests run the real main on a simulated machine.
 import server/scenarios { CommandResult, run_command, start_command }
+import ./model { Piece }
 
 fn with_tool(scene: fn()) { scenarios.run(main, autostart: false, scene) }
 
@@ -122,5 +123,60 @@ test "a reader that goes away ends the tool with 141" with scenarios {
     process = start_command("a")
     process.close_output()
     expect process.wait_for_exit(1m) == 141
+  })
+}
+
+// The model expands everything, so this keeps to three patterns of a few hundred names.
+fn patterns_from(drawn: [List<Piece>]) -> List<Text> {
+  drawn.first_items(3).map(pieces => {
+    var count = min(pieces.size, 16)
+    while pieces[..count].count(piece => piece.text.has('-')) > 3 { count -= 1 }
+    model.pattern_from(pieces[..count])
+  })
+}
+
+test "the output matches the model's" (wanted: [List<Piece>], unwanted: [List<Piece>])
+    with scenarios {
+  patterns = patterns_from(wanted)
+  exclusions = patterns_from(unwanted)
+  input = (patterns + exclusions.map(exclusion => "!{exclusion}")).join("\n")
+  with_tool(() => {
+    expect run_command("", input) == CommandResult { stdout: model.output(patterns, exclusions) }
+  })
+}
+
+test "a pattern excludes all of its own names" (pieces: List<Piece>) with scenarios {
+  pattern = patterns_from([pieces])[0]
+  with_tool(() => { expect run_command("'{pattern}' '!{pattern}'") == prints("") })
+}
+
+test "the limit and the blame match the model's" (drawn: [List<Piece>], pick: u16) with scenarios {
+  patterns = patterns_from(drawn)
+  size = patterns.sum(pattern => model.expanded(pattern).size)
+  limit = 1 + Int(pick) % (size + 1)
+  with_tool(() => {
+    actual = run_command("-l {limit}", patterns.join("\n"))
+    if size <= limit {
+      expect actual == CommandResult { stdout: model.output(patterns, []) }
+    } else {
+      (line, column, kind) = model.blame(patterns, limit) else panic("the size is over the limit")
+      expect actual.exit_code == 1 and actual.stdout == ""
+      expect actual.stderr.starts_with("hostrange: line {line}, column {column}: this {kind} ")
+      expect actual.stderr.contains("The full size is {size.with_commas()} names")
+    }
+  })
+}
+
+test "damaged input gets names or an error, and never both" (damage: [(u8, u8?)]) with scenarios {
+  var input = copy "a[01-12/2,b[c,],7].d-e !a[03-09].d-e # f\ng".bytes
+  for (position, new_byte) in damage.first_items(4) {
+    at = Int(position) % input.size
+    if new_byte is some(byte) { input[at] = byte } else { _ = input.remove(at) }
+  }
+
+  with_tool(() => {
+    actual = run_command("-l 100", input)
+    expect actual.exit_code <= 2
+    expect if actual.exit_code == 0 { actual.stderr == "" } else { actual.stdout == "" }
   })
 }

@@ -1,0 +1,105 @@
+// A slow and obvious version of the command, which rewrites the text of valid patterns. It calls
+// nothing of the real code.
+
+// There are few pieces, so that generated patterns often stand for the same names.
+pub table Piece | text: Str {
+  letter        | "a"
+  capital       | "A"
+  zero          | "0"
+  one           | "1"
+  open          | "["
+  comma         | ","
+  close         | "]"
+  small_range   | "[0-2]"
+  wide_range    | "[9-11]"
+  padded        | "[01-10/3]"
+  range_first   | "[1-12/5,"
+  two_choices   | "[1,"
+}
+
+// Makes a valid pattern, by skipping the pieces that can't come next and closing what's left open.
+pub fn pattern_from(pieces: [Piece]) -> Text {
+  var pattern = "h"
+  for piece in pieces {
+    if piece is :comma | :close and open_brackets(pattern).is_empty() { continue }
+    pattern.add(piece.text)
+  }
+
+  closed(pattern).replace("[]", "[,]")
+}
+
+fn open_brackets(text: Str) -> List<Int> {
+  var open = List<Int>()
+  for at, byte in text.bytes {
+    if byte == '[' { open.push(at) }
+    if byte == ']' { _ = open.pop() }
+  }
+
+  open
+}
+
+fn closed(text: Str) -> Text { text + "]".repeat(open_brackets(text).size) }
+
+// Replaces the first bracket with each of its choices in turn.
+pub fn expanded(pattern: Str) -> List<Text> {
+  open = pattern.find('[') else return [pattern]
+  var choices = List<Text>(), start = open + 1, depth = 1
+  while depth > 0 {
+    var end = start
+    while depth > 1 or pattern[end] is not ',' | ']' {
+      if pattern[end] == '[' { depth += 1 }
+      if pattern[end] == ']' { depth -= 1 }
+      end += 1
+    }
+
+    choices.append(spelled_out(pattern[start..end]))
+    if pattern[end] == ']' { depth = 0 }
+    start = end + 1
+  }
+
+  choices.flat_map(choice => expanded("{pattern[..open]}{choice}{pattern[start..]}"))
+}
+
+fn spelled_out(choice: Str) -> List<Text> {
+  if choice.has('[') { return [choice] }
+  (first, some(rest)) = choice.cut('-') else return [choice]
+  (last, step) = rest.cut('/')
+  var numbers = List<Text>(), number = whole(first)
+  while number <= whole(last) {
+    numbers.push(number.zero_pad(first.size))
+    number += whole(step else "1")
+  }
+
+  numbers
+}
+
+fn whole(digits: Str) -> Int { digits.to_int() else panic("the pattern is valid") }
+
+pub fn output(patterns: [Text], exclusions: [Text]) -> Text {
+  excluded = exclusions.flat_map(exclusion => expanded(exclusion.lower_ascii()))
+  var names = List<Text>()
+  for name in patterns.flat_map(pattern => expanded(pattern)) {
+    is_repeat = names.any(earlier => earlier.lower_ascii() == name.lower_ascii())
+    if not is_repeat and not excluded.has(name.lower_ascii()) { names.push(name) }
+  }
+
+  names.map(name => "{name}\n").join("")
+}
+
+// Returns the line, the column and the kind of thing that takes the count over the limit, if any
+// does. It expands longer and longer beginnings of the patterns, until one has too many names.
+pub fn blame(patterns: [Text], limit: Int) -> (Int, Int, Str)? {
+  var earlier = 0
+  for index, pattern in patterns {
+    for cut in 0..pattern.size {
+      if cut > 0 and pattern[cut] is not ',' | ']' and pattern[cut - 1] != ',' { continue }
+      if earlier + expanded(closed(pattern[..cut])).size <= limit { continue }
+      open = open_brackets(pattern[..cut]).last() else return (index + 1, 1, "pattern")
+      return (index + 1, open + 1, "bracket")
+    }
+
+    earlier += expanded(pattern).size
+  }
+
+  none
+}
