@@ -6,6 +6,21 @@ import system
 pub type Range { first: Nat, last: Nat, step: Nat, width: Size }
   claim @first.value() <= @last.value() and @step.value() > 0
 
+// How many of first, first + step, first + 2 * step and so on aren't past the last.
+pub spec fn Range.exact_count(self) -> Int {
+  claim result >= 1
+
+  (@last.value() - @first.value()) / @step.value() + 1
+}
+
+// Whether `digits` spells one of those numbers, padded with zeros to the range's width.
+pub spec fn Range.includes(self, digits: [u8]) -> Bool {
+  number = value_of_digits(digits, 10)
+  @first.value() <= number <= @last.value()
+    and (number - @first.value()) % @step.value() == 0
+    and digits == zero_padded(number, @width)
+}
+
 pub table Flaw | message: Str {
   malformed    | "a range is written FIRST-LAST or FIRST-LAST/STEP, as in 1-9 or 01-20/2"
   backward     | "this range ends before it starts"
@@ -19,6 +34,11 @@ fn parse_number(digits: Str) -> Nat {
 
 // Reads FIRST-LAST or FIRST-LAST/STEP. Every number is padded to the width of FIRST.
 pub fn parse(text: Str) -> Range {
+  // The first number comes out exactly as it was written.
+  claim if succeeds {
+    zero_padded(result.first.value(), result.width) == text.cut('/').0.cut('-').0
+  }
+
   (ends, step_digits) = text.cut('/')
   (first_digits, some(last_digits)) = ends.cut('-') else fail Flaw.malformed
   first = parse_number(first_digits)
@@ -32,13 +52,21 @@ pub fn parse(text: Str) -> Range {
   // In 1-010 or 001-10, one end couldn't come out as it's written.
   if padded(last, width) != last_digits { fail Flaw.mixed_widths }
 
+  proof padding_restores(first_digits.bytes)
   Range { first, last, step, width }
 }
 
-fn padded(number: Nat, width: Size) -> Text { number.decimal().pad_start(width, '0') }
+fn padded(number: Nat, width: Size) -> Text {
+  claim result == zero_padded(number.value(), width)
+
+  proof digits_are_characters(number.decimal().bytes)
+  number.decimal().pad_start(width, '0')
+}
 
 // Returns how many numbers the range has.
 pub fn Range.count(self) -> Nat {
+  claim result.value() == @exact_count()
+
   distance = @last.checked_sub(@first) else panic("a range never runs backward")
   steps = distance.div_rem(@step) else panic("a step is never 0")
   steps.quotient.add(Nat.from_u64(1))
@@ -46,15 +74,63 @@ pub fn Range.count(self) -> Nat {
 
 // Returns the number that's `index` steps after the first, with its padding.
 pub fn Range.number_at(self, index: u64) -> Text {
+  claim result == zero_padded(@first.value() + index * @step.value(), @width)
+  claim @includes(result) == (index < @exact_count())
+
+  proof padding_keeps_value(@first.value() + index * @step.value(), @width)
+  proof index_splits(index, 0, @step.value())
+  proof quotient_bound(@last.value() - @first.value(), @step.value(), index)
   padded(@first.add(@step.mul(Nat.from_u64(index))), @width)
 }
 
 // Returns true if `digits` is one of the range's numbers, with just the padding that it has there.
 pub fn Range.has(self, digits: Str) -> Bool {
+  claim result == @includes(digits)
+
   if digits.size < @width { return false }
   number = Nat.parse_decimal(digits, system.no_limit) else return false
   if number.compare(@last) > 0 { return false }
   distance = number.checked_sub(@first) else return false
   steps = distance.div_rem(@step) else panic("a step is never 0")
   steps.remainder.is_zero() and padded(number, @width) == digits
+}
+
+proof fn digits_are_characters(digits: [u8]) {
+  require every digit in digits { '0' <= digit <= '9' }
+  claim digits.char_count() == digits.size
+
+  if digits.size > 0 { digits_are_characters(digits[..digits.size - 1]) }
+}
+
+proof fn leading_zeros_add_nothing(zeros: [u8], digits: [u8]) {
+  require every zero in zeros { zero == '0' }
+  claim value_of_digits(zeros + digits, 10) == value_of_digits(digits, 10)
+
+  if digits.size > 0 {
+    leading_zeros_add_nothing(zeros, digits[..digits.size - 1])
+    prove (zeros + digits)[..zeros.size + digits.size - 1] == zeros + digits[..digits.size - 1]
+  } else if zeros.size > 0 {
+    leading_zeros_add_nothing(zeros[..zeros.size - 1], digits)
+  }
+}
+
+proof fn padding_keeps_value(number: Int, width: Int) {
+  require number >= 0
+  claim value_of_digits(zero_padded(number, width), 10) == number
+
+  decimal_back(number)
+  leading_zeros_add_nothing(repeated_byte('0', width - decimal(number).size), decimal(number))
+}
+
+proof fn padding_restores(digits: [u8]) {
+  require digits.size > 0, every digit in digits { '0' <= digit <= '9' }
+  claim zero_padded(value_of_digits(digits, 10), digits.size) == digits
+
+  if digits.size > 1 and digits[0] == '0' {
+    padding_restores(digits[1..])
+    leading_zeros_add_nothing(digits[..1], digits[1..])
+    prove digits == digits[..1] + digits[1..]
+  } else {
+    one_decimal(digits)
+  }
 }

@@ -11,7 +11,39 @@ pub data TooLarge {
   bracket: Span?,  // This is none if the earlier patterns left no room for even one name.
 }
 
+// A bracket's choices add up, and a sequence's parts multiply.
+pub spec fn exact_size(node: Node) -> Int {
+  claim result >= 0
+
+  match node {
+    :text(_) => 1
+    :range(range) => range.exact_count()
+    :sequence(parts) => exact_product(parts, parts.size)
+    :bracket(_, choices) => choices.sum(choice => exact_size(choice))
+  }
+}
+
+// The size of a sequence's first `count` parts.
+spec fn exact_product(parts: [Node], count: Int) -> Int {
+  claim result >= 0
+
+  if 0 < count <= parts.size {
+    exact_product(parts, count - 1) * exact_size(parts[count - 1])
+  } else {
+    1
+  }
+}
+
+pub spec fn exact_total(patterns: [Node]) -> Int { patterns.sum(pattern => exact_size(pattern)) }
+
 pub fn check(patterns: [Node], limit: Limit) {
+  claim fails == (exact_total(patterns) > limit)
+  claim if fails TooLarge { total, pattern, .. } {
+    total.value() == exact_total(patterns)
+      and pattern < patterns.size
+      and exact_total(patterns[..pattern]) <= limit < exact_total(patterns[..pattern + 1])
+  }
+
   overflow = first_overflow(patterns, limit) else return
   fail TooLarge {
     total: sum_of_sizes(patterns),
@@ -21,6 +53,8 @@ pub fn check(patterns: [Node], limit: Limit) {
 }
 
 fn size_of(node: Node) -> Nat {
+  claim result.value() == exact_size(node)
+
   match node {
     :text(_) => Nat.from_u64(1)
     :range(range) => range.count()
@@ -30,14 +64,28 @@ fn size_of(node: Node) -> Nat {
 }
 
 fn product_of_sizes(parts: [Node]) -> Nat {
+  claim result.value() == exact_product(parts, parts.size)
+
   var product = Nat.from_u64(1)
-  for part in parts { product = product.mul(size_of(part)) }
+  for at, part in parts {
+    invariant product.value() == exact_product(parts, at)
+
+    product = product.mul(size_of(part))
+  }
+
   product
 }
 
 fn sum_of_sizes(choices: [Node]) -> Nat {
+  claim result.value() == exact_total(choices)
+
   var sum = Nat.zero()
-  for choice in choices { sum = sum.add(size_of(choice)) }
+  for at, choice in choices {
+    invariant sum.value() == exact_total(choices[..at])
+
+    sum = sum.add(size_of(choice))
+  }
+
   sum
 }
 
@@ -51,8 +99,18 @@ fn size_within(node: Node, room: Int) -> Int? {
 data Overflow { at: Size, room: Int }
 
 fn first_overflow(choices: [Node], room: Int) -> Overflow? {
+  require room >= 0
+  claim (result is none) == (exact_total(choices) <= room)
+  claim if result is some(found) {
+    found.at < choices.size
+      and found.room == room - exact_total(choices[..found.at])
+      and 0 <= found.room < exact_size(choices[found.at])
+  }
+
   var left = room
   for at, choice in choices {
+    invariant 0 <= left == room - exact_total(choices[..at])
+
     size = size_within(choice, left) else return Overflow { at, room: left }
     left -= size
   }
