@@ -15,6 +15,10 @@ pub spec fn Range.exact_count(self) -> Int {
 
 // Whether `digits` spells one of those numbers, padded with zeros to the range's width.
 pub spec fn Range.includes(self, digits: [u8]) -> Bool {
+  claim if result {
+    digits.size > 0 and every digit in digits { '0' <= digit <= '9' }
+  }
+
   number = value_of_digits(digits, 10)
   @first.value() <= number <= @last.value()
     and (number - @first.value()) % @step.value() == 0
