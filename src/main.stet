@@ -3,7 +3,7 @@ import cli
 import io
 import ./odometer { Odometer }
 import ./request { Refusal, Request }
-import ./sieve { Sieve }
+import ./sieve { Sieve, is_excluded }
 import ./sizes { Limit }
 
 // Prints the hostnames that patterns stand for, one per line.
@@ -40,15 +40,37 @@ fn read_request(options: Options) -> Request {
 }
 
 fn print_names(wanted: Request) {
+  claim before Console.print(line) { not is_excluded(line, wanted.exclusions) }
+  claim before Console.print(line) {
+    not any Console.print(earlier) returned _ { earlier.lower_ascii() == line.lower_ascii() }
+  }
+
   var sieve = Sieve(wanted.exclusions)
   for pattern in wanted.patterns {
+    invariant every other: Text {
+      if is_excluded(other, wanted.exclusions) { sieve.blocks(other) }
+    }
+
+    invariant every Console.print(earlier) returned _ { sieve.blocks(earlier) }
+
     for name in Odometer(pattern) {
+      invariant every other: Text {
+        if is_excluded(other, wanted.exclusions) { sieve.blocks(other) }
+      }
+
+      invariant every Console.print(earlier) returned _ { sieve.blocks(earlier) }
+
       if sieve.admit(name) { Console.print(name) }
     }
   }
 }
 
 fn run(options: Options) {
+  // Nothing is printed until all of the input has been read, and is known to be within the limit.
+  claim before Console.print(_) {
+    any read_request(_) returned request { sizes.exact_total(request.patterns) <= options.limit }
+  }
+
   wanted = read_request(options)
   wanted.check_size(options.limit)
   print_names(wanted)

@@ -195,3 +195,17 @@ proof fn dead_end(parts: [Node], few: Int, count: Int, name: [u8], from: Int, to
     }
   }
 }
+
+pub proof fn text_stands_for_itself(pattern: Node, text: Str, name: Str) {
+  require pattern is :sequence([:text(only)]) and only == text
+  claim stands_for(pattern, name.lower_ascii().bytes) == (name.lower_ascii() == text.lower_ascii())
+
+  key = name.lower_ascii().bytes
+  prove key[0..key.size] == key
+  prove key.equals_no_case_ascii(text.bytes) == (name.lower_ascii() == text.lower_ascii())
+  if pattern is :sequence(parts) {
+    prove parts_span(parts, 0, key, 0, 0)
+    prove spans(parts[0], key, 0, key.size) == key.equals_no_case_ascii(text.bytes)
+    prove parts_span(parts, 1, key, 0, key.size) == spans(parts[0], key, 0, key.size)
+  }
+}

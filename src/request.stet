@@ -34,6 +34,8 @@ pub fn Request.exclude(edit self, text: Str) {
 }
 
 pub fn Request.check_size(self, limit: Limit) {
+  claim fails == (sizes.exact_total(@patterns) > limit)
+
   sizes.check(@patterns, limit) catch excess {
     fail Refusal.too_large(messages.too_large(@sources[excess.pattern], excess, limit))
   }
