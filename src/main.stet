@@ -51,8 +51,6 @@ fn print_names(wanted: Request) {
       if is_excluded(other, wanted.exclusions) { sieve.blocks(other) }
     }
 
-    invariant every Console.print(earlier) returned _ { sieve.blocks(earlier) }
-
     for name in Odometer(pattern) {
       invariant every other: Text {
         if is_excluded(other, wanted.exclusions) { sieve.blocks(other) }

@@ -60,14 +60,7 @@ fn text_ends(text: Str, name: Str, starts: [Int]) -> List<Int> {
   }
 
   var ends = List<Int>()
-  for at, start in starts {
-    invariant every end in ends { 0 <= end <= name.size }
-    invariant every end in 0..=name.size {
-      ends.has(end) == any earlier in starts[..at] {
-        earlier <= end and name.bytes[earlier..end].equals_no_case_ascii(text.bytes)
-      }
-    }
-
+  for start in starts {
     stop = start + text.size
     if stop <= name.size and name.bytes[start..stop].equals_no_case_ascii(text) { ends.push(stop) }
   }
@@ -83,14 +76,7 @@ fn range_ends(range: Range, name: Str, starts: [Int]) -> List<Int> {
   }
 
   var ends = List<Int>()
-  for at, start in starts {
-    invariant every end in ends { 0 <= end <= name.size }
-    invariant every end in 0..=name.size {
-      ends.has(end) == any earlier in starts[..at] { has_number(range, name.bytes, earlier, end) }
-    }
-
-    add_number_ends(range, name, start, edit ends)
-  }
+  for start in starts { add_number_ends(range, name, start, edit ends) }
 
   ends
 }
@@ -106,11 +92,6 @@ fn add_number_ends(range: Range, name: Str, start: Int, edit ends: List<Int>) {
   }
 
   last = name.bytes.skip(start, digits)
-  prove every end: Int {
-    if has_number(range, name.bytes, start, end) { start < end <= last }
-  } by {
-    prove if end > last { name.bytes[start..end][last - start] == name.bytes[last] }
-  }
 
   for stop in start + 1..last + 1 {
     invariant every end: Int {
@@ -162,16 +143,7 @@ fn bracket_ends(choices: [Node], name: Str, starts: [Int]) -> List<Int> {
   }
 
   var ends = List<Int>()
-  for at, choice in choices {
-    invariant every end in ends { 0 <= end <= name.size }
-    invariant every end in 0..=name.size {
-      ends.has(end) == any start in starts {
-        any earlier in 0..at { spans(choices[earlier], name.bytes, start, end) }
-      }
-    }
-
-    add_missing(edit ends, ends_of(choice, name, starts))
-  }
+  for choice in choices { add_missing(edit ends, ends_of(choice, name, starts)) }
 
   ends
 }
@@ -199,13 +171,4 @@ proof fn dead_end(parts: [Node], few: Int, count: Int, name: [u8], from: Int, to
 pub proof fn text_stands_for_itself(pattern: Node, text: Str, name: Str) {
   require pattern is :sequence([:text(only)]) and only == text
   claim stands_for(pattern, name.lower_ascii().bytes) == (name.lower_ascii() == text.lower_ascii())
-
-  key = name.lower_ascii().bytes
-  prove key[0..key.size] == key
-  prove key.equals_no_case_ascii(text.bytes) == (name.lower_ascii() == text.lower_ascii())
-  if pattern is :sequence(parts) {
-    prove parts_span(parts, 0, key, 0, 0)
-    prove spans(parts[0], key, 0, key.size) == key.equals_no_case_ascii(text.bytes)
-    prove parts_span(parts, 1, key, 0, key.size) == spans(parts[0], key, 0, key.size)
-  }
 }

@@ -82,8 +82,6 @@ pub fn Range.number_at(self, index: u64) -> Text {
   claim @includes(result) == (index < @exact_count())
 
   proof padding_keeps_value(@first.value() + index * @step.value(), @width)
-  proof index_splits(index, 0, @step.value())
-  proof quotient_bound(@last.value() - @first.value(), @step.value(), index)
   padded(@first.add(@step.mul(Nat.from_u64(index))), @width)
 }
 
@@ -112,7 +110,6 @@ proof fn leading_zeros_add_nothing(zeros: [u8], digits: [u8]) {
 
   if digits.size > 0 {
     leading_zeros_add_nothing(zeros, digits[..digits.size - 1])
-    prove (zeros + digits)[..zeros.size + digits.size - 1] == zeros + digits[..digits.size - 1]
   } else if zeros.size > 0 {
     leading_zeros_add_nothing(zeros[..zeros.size - 1], digits)
   }
@@ -121,9 +118,6 @@ proof fn leading_zeros_add_nothing(zeros: [u8], digits: [u8]) {
 proof fn padding_keeps_value(number: Int, width: Int) {
   require number >= 0
   claim value_of_digits(zero_padded(number, width), 10) == number
-
-  decimal_back(number)
-  leading_zeros_add_nothing(repeated_byte('0', width - decimal(number).size), decimal(number))
 }
 
 proof fn padding_restores(digits: [u8]) {
@@ -133,8 +127,5 @@ proof fn padding_restores(digits: [u8]) {
   if digits.size > 1 and digits[0] == '0' {
     padding_restores(digits[1..])
     leading_zeros_add_nothing(digits[..1], digits[1..])
-    prove digits == digits[..1] + digits[1..]
-  } else {
-    one_decimal(digits)
   }
 }

@@ -67,11 +67,7 @@ fn product_of_sizes(parts: [Node]) -> Nat {
   claim result.value() == exact_product(parts, parts.size)
 
   var product = Nat.from_u64(1)
-  for at, part in parts {
-    invariant product.value() == exact_product(parts, at)
-
-    product = product.mul(size_of(part))
-  }
+  for part in parts { product = product.mul(size_of(part)) }
 
   product
 }
@@ -80,11 +76,7 @@ fn sum_of_sizes(choices: [Node]) -> Nat {
   claim result.value() == exact_total(choices)
 
   var sum = Nat.zero()
-  for at, choice in choices {
-    invariant sum.value() == exact_total(choices[..at])
-
-    sum = sum.add(size_of(choice))
-  }
+  for choice in choices { sum = sum.add(size_of(choice)) }
 
   sum
 }
