@@ -112,23 +112,29 @@ fn first_overflow(choices: [Node], room: Int) -> Overflow? {
 
 // Reading from left to right, and counting the names that what's been read so far stands for,
 // returns the innermost bracket that's open when the count first passes `room`.
-fn culprit(node: Node, room: Int) -> Span? {
-  if room == 0 { return none }  // The count was over before any of this node's brackets opened.
+fn culprit(pattern: Node, room: Int) -> Span? {
+  _ = running_count(pattern, room, inside: none) catch over { return over.bracket }
+  panic("the pattern is known not to fit")
+}
+
+data OutOfRoom { bracket: Span? }
+
+// Returns the node's size, or stops where the count passes `room`. It doesn't call `size_of` on a
+// node's children, which would count them again at each level of nesting.
+fn running_count(node: Node, room: Int, inside: Span?) -> Int {
+  if room == 0 { fail OutOfRoom { bracket: inside } }
 
   match node {
-    :text(_) | :range(_) => none
+    :text(_) | :range(_) => size_within(node, room) else fail OutOfRoom { bracket: inside }
     :sequence(parts) => {
-      var left = room
-      for part in parts {
-        size = size_within(part, left) else return culprit(part, left)
-        left /= size
-      }
-
-      none
+      var product = 1
+      for part in parts { product *= running_count(part, room / product, inside) }
+      product
     }
     :bracket(span, choices) => {
-      overflow = try first_overflow(choices, room)
-      culprit(choices[overflow.at], overflow.room) else span
+      var sum = 0
+      for choice in choices { sum += running_count(choice, room - sum, inside: span) }
+      sum
     }
   }
 }
