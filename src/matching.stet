@@ -42,41 +42,20 @@ fn ends_of(node: Node, name: Str, starts: [Int]) -> List<Int> {
     result.has(end) == any start in starts { spans(node, name.bytes, start, end) }
   }
 
+  var ends = List<Int>()
   match node {
-    :text(text) => text_ends(text, name, starts)
-    :range(range) => range_ends(range, name, starts)
-    :sequence(parts) => sequence_ends(parts, name, starts)
-    :bracket(_, choices) => bracket_ends(choices, name, starts)
-  }
-}
-
-fn text_ends(text: Str, name: Str, starts: [Int]) -> List<Int> {
-  proved require every start in starts { 0 <= start <= name.size }
-  claim every end in result { 0 <= end <= name.size }
-  claim every end in 0..=name.size {
-    result.has(end) == any start in starts {
-      start <= end and name.bytes[start..end].equals_no_case_ascii(text.bytes)
+    :text(text) => for start in starts {
+      stop = start + text.size
+      if stop <= name.size and name.bytes[start..stop].equals_no_case_ascii(text) {
+        ends.push(stop)
+      }
+    }
+    :range(range) => for start in starts { add_number_ends(range, name, start, edit ends) }
+    :sequence(parts) => ends = sequence_ends(parts, name, starts)
+    :bracket(_, choices) => for choice in choices {
+      add_missing(edit ends, ends_of(choice, name, starts))
     }
   }
-
-  var ends = List<Int>()
-  for start in starts {
-    stop = start + text.size
-    if stop <= name.size and name.bytes[start..stop].equals_no_case_ascii(text) { ends.push(stop) }
-  }
-
-  ends
-}
-
-fn range_ends(range: Range, name: Str, starts: [Int]) -> List<Int> {
-  proved require every start in starts { 0 <= start <= name.size }
-  claim every end in result { 0 <= end <= name.size }
-  claim every end in 0..=name.size {
-    result.has(end) == any start in starts { has_number(range, name.bytes, start, end) }
-  }
-
-  var ends = List<Int>()
-  for start in starts { add_number_ends(range, name, start, edit ends) }
 
   ends
 }
@@ -129,21 +108,6 @@ fn sequence_ends(parts: [Node], name: Str, starts: [Int]) -> List<Int> {
 
     ends = ends_of(part, name, ends)
   }
-
-  ends
-}
-
-fn bracket_ends(choices: [Node], name: Str, starts: [Int]) -> List<Int> {
-  proved require every start in starts { 0 <= start <= name.size }
-  claim every end in result { 0 <= end <= name.size }
-  claim every end in 0..=name.size {
-    result.has(end) == any start in starts {
-      any at in 0..choices.size { spans(choices[at], name.bytes, start, end) }
-    }
-  }
-
-  var ends = List<Int>()
-  for choice in choices { add_missing(edit ends, ends_of(choice, name, starts)) }
 
   ends
 }
