@@ -15,7 +15,7 @@ import ./sizes { Limit }
 //
 // Put patterns in single quotes, as in: hostrange 'web[01-20/2].[east,west]' '!web07.east'
 data Options {
-  patterns: List<Text>,      // with none, they're read from standard input
+  patterns: List<Text>,      // with none but exclusions, they're read from standard input
   exclude: List<Text>,       // leave out these names, as !PATTERN does
   limit: Limit = 1_000_000,  // print nothing if there are more than N names before exclusions
 }
@@ -28,13 +28,20 @@ fn read_request(options: Options) -> Request {
   var wanted = Request()
   for argument in options.exclude { wanted.exclude(argument) }
   for argument in options.patterns { wanted.add(argument) }
-  if options.patterns.is_empty() {
-    var line_number = 0
-    io.each_stdin_line(line => {
-      line_number += 1
-      wanted.add(line.utf8_lossy(), line_number)
-    })
+
+  // An empty argument, as from an unset shell variable, means no names and not standard input.
+  has_only_exclusions =
+    wanted.patterns.is_empty() and options.patterns.all(argument => argument.starts_with("!"))
+  if not has_only_exclusions { return wanted }
+  if Terminal.is_terminal(:input) {
+    fail Refusal.malformed("give a pattern, such as 'web[01-20]' (see --help)")
   }
+
+  var line_number = 0
+  io.each_stdin_line(line => {
+    line_number += 1
+    wanted.add(line.utf8_lossy(), line_number)
+  })
 
   wanted
 }
@@ -81,10 +88,6 @@ fn report(exit_code: u8, message: Str) -> u8 {
 
 fn main() -> u8 {
   options = cli.read<Options>("hostrange") catch e { return cli.report(e) }
-  if options.patterns.is_empty() and Terminal.is_terminal(:input) {
-    return cli.report(cli.invalid("hostrange", "give a pattern, such as 'web[01-20]'"))
-  }
-
   run(options) catch e {
     return match e {
       Refusal(:too_large(message)) => report(1, message)

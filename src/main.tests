@@ -40,6 +40,14 @@ test "an exclusion applies to every pattern, before it or after it" with scenari
   })
 }
 
+test "standard input is read if the arguments are all exclusions" with scenarios {
+  with_tool(() => {
+    expect run_command("'!n2'", input: "n[1-3]") == prints("n1 n3")
+    expect run_command("'!n2 m'", input: "n[1-3]") == prints("m")
+    expect run_command("'!n2' ''", input: "n[1-3]") == prints("")
+  })
+}
+
 test "an exclusion ignores case, and doesn't ignore padding" with scenarios {
   with_tool(() => {
     expect run_command("'[web,DB][1-3]' '!WEB1' '!db1' '![Web,db]2'") == prints("web3 DB3")
