@@ -26,7 +26,7 @@ pub spec fn Range.includes(self, digits: [u8]) -> Bool {
 }
 
 pub table Flaw | message: Str {
-  malformed    | "a range is written FIRST-LAST or FIRST-LAST/STEP, as in 1-9 or 01-20/2"
+  malformed    | "a range is two numbers and an optional step, as in 1-9 or 01-20/2"
   backward     | "this range ends before it starts"
   zero_step    | "a range's step has to be at least 1"
   mixed_widths | "the ends of this range are padded differently; write 001-010 or 1-10"

@@ -41,8 +41,6 @@ pub fn parse(pattern: Str) -> Node {
 
 // Stops at the first character that can't be part of a sequence.
 fn parse_sequence(edit input: Scanner) -> Node {
-  max_depth 1001  // Every walk over a Node is recursive, and has to fit on the stack.
-
   var parts = List<Node>()
   loop {
     text = input.eat_while(name_bytes)
@@ -53,6 +51,8 @@ fn parse_sequence(edit input: Scanner) -> Node {
 }
 
 fn parse_bracket(edit input: Scanner) -> Node {
+  max_depth 1000  // Every walk over a Node is recursive, and has to fit on the stack.
+
   start = input.offset()
   _ = input.eat("[")
   if input.eat("]") {

@@ -46,6 +46,7 @@ test "no name can be empty" {
 }
 
 test "brackets nest 1,000 deep" {
-  expect mistake_in("[".repeat(1000) + "a" + "]".repeat(1000)) == "no mistake"
-  expect mistake_in("[".repeat(1001) + "a" + "]".repeat(1001)).ends_with("more than 1,000 deep")
+  choice = each("a", "1-2")
+  expect mistake_in("[".repeat(1000) + choice + "]".repeat(1000)) == "no mistake"
+  expect mistake_in("[".repeat(1001) + choice + "]".repeat(1001)).ends_with("more than 1,000 deep")
 }
