@@ -16,3 +16,18 @@
    If they're within it, they aren't refused for their size.
 6. The error for a pattern that's too large points to the bracket that pushed it over.
 7. A mistake in any pattern gets me an error and no names.
+
+## Other rules
+- A name has only ASCII letters, digits, `-`, `.` and `_`, and can't be empty. Nothing else about
+  it is checked, such as its length. `web1.` isn't `web1`.
+- Of two names that differ only in case, the first is printed, as it was written.
+- A range can't run backward or have a step of 0, and both of its ends have to be able to come out
+  as written. So `[08-100]` is fine, and `[1-010]` and `[001-10]` are mistakes.
+- A choice that starts with digits and then `-` or `..`, or is like `a-f`, has to be a valid range,
+  so that a slip doesn't become a name. To mean the text, bracket the dash: `[1[-]a,2[-]b]`.
+- `[]` is a mistake, and so are a comma outside a bracket and a `!` inside a pattern.
+- Brackets nest up to 1,000 deep, which keeps the stack from overflowing.
+- The limit is from 1 to 2^63 - 1.
+- A run that's left with no names succeeds, and so does an exclusion that matches nothing.
+- With no pattern and a terminal for standard input, the command asks for one and exits with 2.
+- Only the first mistake is reported. A size of more than 30 digits is shown rounded down.
