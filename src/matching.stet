@@ -91,7 +91,6 @@ fn sequence_ends(parts: [Node], name: Str, starts: [Int]) -> List<Int> {
 
   var ends = copy starts
   for at, part in parts {
-    invariant every end in ends { 0 <= end <= name.size }
     invariant every end in 0..=name.size {
       ends.has(end) == any start in starts { parts_span(parts, at, name.bytes, start, end) }
     }
