@@ -36,11 +36,32 @@ fn parse_number(digits: Str) -> Nat {
   Nat.parse_decimal(digits, system.no_limit) else fail Flaw.malformed
 }
 
+spec fn is_number(digits: [u8]) -> Bool {
+  digits.size > 0 and every digit in digits { '0' <= digit <= '9' }
+}
+
+// Whether a range may be written with these three numbers.
+spec fn is_sound(first: [u8], last: [u8], step: [u8]) -> Bool {
+  is_number(first)
+    and is_number(last)
+    and is_number(step)
+    and value_of_digits(first, 10) <= value_of_digits(last, 10)
+    and value_of_digits(step, 10) > 0
+    and zero_padded(value_of_digits(last, 10), first.size) == last
+}
+
 // Reads FIRST-LAST or FIRST-LAST/STEP. Every number is padded to the width of FIRST.
 pub fn parse(text: Str) -> Range {
-  // The first number comes out exactly as it was written.
+  spec written_ends = text.bytes.cut('/').0.cut('-')
+  spec written_step = text.bytes.cut('/').1 else "1".bytes
+  claim succeeds == is_sound(written_ends.0, written_ends.1 else [], written_step)
+
+  // Both ends come out exactly as they were written.
   claim if succeeds {
-    zero_padded(result.first.value(), result.width) == text.cut('/').0.cut('-').0
+    result.width == written_ends.0.size
+      and zero_padded(result.first.value(), result.width) == written_ends.0
+      and zero_padded(result.last.value(), result.width) == (written_ends.1 else [])
+      and result.step.value() == value_of_digits(written_step, 10)
   }
 
   (ends, step_digits) = text.cut('/')

@@ -30,3 +30,21 @@ test "a flawed range is refused" {
   expect parse(each("1-9/0", "1-9/00")) fails :zero_step
   expect parse(each("1-010", "001-10", "01-010", "0-00")) fails :mixed_widths
 }
+
+test "a range has the numbers that counting gives" (first: u8, last: u8, step: u8, width: u8) {
+  digit_count = Int(width % 5)
+  text = "{first.zero_pad(digit_count)}-{last.zero_pad(digit_count)}/{step}"
+  if first > last {
+    expect parse(text) fails :backward
+  } else if step == 0 {
+    expect parse(text) fails :zero_step
+  } else {
+    var counted = List<Text>(), number = Int(first)
+    while number <= last {
+      counted.push(number.zero_pad(digit_count))
+      number += step
+    }
+
+    expect numbers(text) == counted.join(" ")
+  }
+}
