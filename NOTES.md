@@ -29,5 +29,7 @@
 - Brackets nest up to 1,000 deep, which keeps the stack from overflowing.
 - The limit is from 1 to 2^63 - 1.
 - A run that's left with no names succeeds, and so does an exclusion that matches nothing.
+- An argument that's empty, or only a comment, is a list of no patterns, so standard input isn't
+  read. That doesn't go for `-x`.
 - With no pattern and a terminal for standard input, the command asks for one and exits with 2.
 - Only the first mistake is reported. A size of more than 30 digits is shown rounded down.

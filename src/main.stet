@@ -31,7 +31,7 @@ fn read_request(options: Options) -> Request {
 
   // An empty argument, as from an unset shell variable, means no names and not standard input.
   has_only_exclusions =
-    wanted.patterns.is_empty() and options.patterns.all(argument => argument.starts_with("!"))
+    wanted.patterns.is_empty() and options.patterns.all(argument => request.has_words(argument))
   if not has_only_exclusions { return wanted }
   if Terminal.is_terminal(:input) {
     fail Refusal.malformed("give a pattern, such as 'web[01-20]' (see --help)")

@@ -45,6 +45,9 @@ test "standard input is read if the arguments are all exclusions" with scenarios
     expect run_command("'!n2'", input: "n[1-3]") == prints("n1 n3")
     expect run_command("'!n2 m'", input: "n[1-3]") == prints("m")
     expect run_command("'!n2' ''", input: "n[1-3]") == prints("")
+    expect run_command(each("' !n2'", "'# down\n!n2'", "'\n!n2\n'"), input: "n[1-3]")
+      == prints("n1 n3")
+    expect run_command("'!n2' '# none today'", input: "n[1-3]") == prints("")
   })
 }
 

@@ -41,6 +41,9 @@ pub fn Request.check_size(self, limit: Limit) {
   }
 }
 
+// Returns false if the text has only whitespace and comments.
+pub fn has_words(text: Str) -> Bool { not words_outside_comments(text).is_empty() }
+
 // A comment runs from a word that starts with # to the end of its line.
 fn words_outside_comments(text: Str) -> List<Str> {
   var words = List<Str>()
