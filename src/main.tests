@@ -156,6 +156,52 @@ test "the output matches the model's" (wanted: [List<Piece>], unwanted: [List<Pi
   })
 }
 
+// The ways to give an exclusion.
+type Route = bang_argument | short_option | long_option | option_with_bang | among_patterns
+
+// What stands between two words. Each comment has words that would change the output.
+table Gap     | text: Str {
+  space       | " "
+  tab         | "\t"
+  blank_line  | "\n\n"
+  windows     | "\r\n"
+  comment     | " # !h[,0-2,a] extra\n"
+  own_comment | "\n#extra [ !h\r\n"
+}
+
+data Written { pieces: List<Piece>, gap: Gap, route: Route }
+
+test "an exclusion counts however it's given, and a comment never does" (
+  wanted: [Written],
+  unwanted: [Written],
+  has_piped_patterns: Bool,
+) with scenarios {
+  // The last pattern has every name of the exclusions, so that losing any of them would show.
+  exclusions = patterns_from(unwanted.map(written => written.pieces))
+  patterns = patterns_from(wanted.map(written => written.pieces))
+    + ["[kept,{(exclusions + ["h"]).join(",")}]"]
+
+  var arguments = "", listed = "", input = ""
+  for at, exclusion in exclusions {
+    gap = unwanted[at].gap.text
+    match unwanted[at].route {
+      :bang_argument => arguments.add(" '{gap}!{exclusion}'")
+      :short_option => arguments.add(" -x '{exclusion}{gap}'")
+      :long_option => arguments.add(" --exclude '{gap}{exclusion}{gap}{exclusion}'")
+      :option_with_bang => arguments.add(" -x '!{exclusion}'")
+      :among_patterns => listed.add("!{exclusion}{gap}")
+    }
+  }
+
+  for at, pattern in patterns { listed.add("{pattern}{wanted.get(at)?.gap.text else " "}") }
+  if has_piped_patterns { input = listed } else { arguments.add(" '{listed}'") }
+
+  with_tool(() => {
+    expect run_command(arguments, input)
+      == CommandResult { stdout: model.output(patterns, exclusions) }
+  })
+}
+
 test "a pattern excludes all of its own names" (pieces: List<Piece>) with scenarios {
   pattern = patterns_from([pieces])[0]
   with_tool(() => { expect run_command("'{pattern}' '!{pattern}'") == prints("") })
