@@ -2,9 +2,10 @@
 import cli
 import io
 import ./odometer { Odometer }
-import ./request { Refusal, Request }
+import ./request { Refusal, Request, has_mistake }
 import ./sieve { Sieve, is_excluded }
 import ./sizes { Limit }
+import ./words { exclusions_in_all, patterns_in_all, words_in_all }
 
 // Prints the hostnames that patterns stand for, one per line.
 //
@@ -24,26 +25,97 @@ Options is cli.Cli {
   patterns as "PATTERN", exclude as "-x --exclude PATTERN", limit as "-l --limit N"
 }
 
+// The lines that have been read from standard input.
+spec fn input_lines() -> [List<u8>] {
+  io.Reader.read_line.calls.flat_map(call => {
+    if call.result is some(some(line)) { [line.utf8_lossy()] } else { [] }
+  })
+}
+
+// The words that the user wrote as patterns, in order.
+spec fn written_patterns(options: Options, lines: [List<u8>]) -> [List<u8>] {
+  patterns_in_all(options.patterns) + patterns_in_all(lines)
+}
+
+// The words that the user wrote as exclusions, in any of the three ways.
+spec fn written_exclusions(options: Options, lines: [List<u8>]) -> [List<u8>] {
+  words_in_all(options.exclude) + exclusions_in_all(options.patterns) + exclusions_in_all(lines)
+}
+
+spec fn has_only_exclusions(options: Options) -> Bool {
+  every argument in options.patterns {
+    words.words_in(argument).size > 0 and words.patterns_in(argument).size == 0
+  }
+}
+
 fn read_request(options: Options) -> Request {
-  var wanted = Request()
-  for argument in options.exclude { wanted.exclude(argument) }
-  for argument in options.patterns { wanted.add(argument) }
+  claim if succeeds {
+    result.pattern_words() == written_patterns(options, input_lines())
+  }
+
+  claim if succeeds {
+    result.exclusion_words == written_exclusions(options, input_lines())
+  }
+
+  // Standard input is read to its end, or else not at all.
+  claim if succeeds and has_only_exclusions(options) { last io.Reader.read_line returned none }
+  claim if not has_only_exclusions(options) { io.Reader.read_line never called }
+
+  var wanted = read_arguments(options)
 
   // An empty argument, as from an unset shell variable, means no names and not standard input.
-  has_only_exclusions =
-    wanted.patterns.is_empty() and options.patterns.all(argument => request.has_words(argument))
-  if not has_only_exclusions { return wanted }
+  has_empty_argument = options.patterns.any(argument => words.outside_comments(argument).is_empty())
+  if wanted.patterns.is_empty() and not has_empty_argument { read_input(edit wanted) }
+
+  wanted
+}
+
+fn read_arguments(options: Options) -> Request {
+  claim if succeeds { result.pattern_words() == written_patterns(options, []) }
+  claim if succeeds { result.exclusion_words == written_exclusions(options, []) }
+
+  var wanted = Request()
+  for at, argument in options.exclude {
+    invariant wanted.exclusion_words == words_in_all(options.exclude[..at])
+
+    wanted.exclude(argument)
+  }
+
+  spec by_option = wanted.exclusion_words
+  for at, argument in options.patterns {
+    invariant wanted.pattern_words() == patterns_in_all(options.patterns[..at])
+    invariant wanted.exclusion_words == by_option + exclusions_in_all(options.patterns[..at])
+
+    wanted.add(argument)
+  }
+
+  wanted
+}
+
+fn read_input(edit wanted: Request) {
+  claim if succeeds { last io.Reader.read_line returned none }
+  claim if succeeds {
+    wanted.pattern_words() == (old wanted).pattern_words() + patterns_in_all(input_lines())
+  }
+
+  claim if succeeds {
+    wanted.exclusion_words == (old wanted).exclusion_words + exclusions_in_all(input_lines())
+  }
+
   if Terminal.is_terminal(:input) {
     fail Refusal.malformed("give a pattern, such as 'web[01-20]' (see --help)")
   }
 
-  var line_number = 0
-  io.each_stdin_line(line => {
+  var input = io.stdin(), line_number = 0
+  while input.read_line() is some(line) {
+    invariant wanted.pattern_words()
+      == (old wanted).pattern_words() + patterns_in_all(input_lines())
+    invariant wanted.exclusion_words
+      == (old wanted).exclusion_words + exclusions_in_all(input_lines())
+
     line_number += 1
     wanted.add(line.utf8_lossy(), line_number)
-  })
-
-  wanted
+  }
 }
 
 fn print_names(wanted: Request) {
@@ -76,6 +148,17 @@ fn run(options: Options) {
     any read_request(_) returned request { sizes.exact_total(request.patterns) <= options.limit }
   }
 
+  // Nothing is printed if any word has a mistake.
+  claim before Console.print(_) {
+    not has_mistake(written_patterns(options, input_lines()))
+      and not has_mistake(written_exclusions(options, input_lines()))
+  }
+
+  // No name is printed that the user excluded, however the exclusion was given.
+  claim before Console.print(name) {
+    every word in written_exclusions(options, input_lines()) { not request.covers(word, name) }
+  }
+
   wanted = read_request(options)
   wanted.check_size(options.limit)
   print_names(wanted)
@@ -87,6 +170,9 @@ fn report(exit_code: u8, message: Str) -> u8 {
 }
 
 fn main() -> u8 {
+  // The claims on `run` cover all that's printed, apart from the help.
+  claim never uses Stdout except [run, cli.read, cli.report]
+
   options = cli.read<Options>("hostrange") catch e { return cli.report(e) }
   run(options) catch e {
     return match e {

@@ -1,26 +1,70 @@
 // Gathers the patterns and exclusions of one run.
+import ./matching
 import ./messages { Source }
 import ./sizes { Limit }
 import ./syntax { Node }
+import ./words { exclusions_in, patterns_in, words_in }
 
 // Each of these holds the message for the user.
 pub type Refusal = malformed(Text) | too_large(Text)
+
+// Whether the parser accepts the word, and reads it as this node.
+pub spec fn reads_as(word: [u8], node: Node) -> Bool {
+  is_utf8(word)
+    and word.size <= Size.max_items()
+    and syntax.parse(word) returns parsed
+    and parsed == node
+}
+
+spec fn is_mistaken(word: [u8]) -> Bool {
+  is_utf8(word) and word.size <= Size.max_items() and syntax.parse(word) fails _
+}
+
+pub spec fn has_mistake(words: [List<u8>]) -> Bool {
+  any word in words { is_mistaken(word) }
+}
+
+// Whether the word is a pattern that stands for the name.
+pub spec fn covers(word: [u8], name: [u8]) -> Bool {
+  any node: Node {
+    reads_as(word, node) and matching.stands_for(node, name.lower_ascii())
+  }
+}
+
+pub spec fn all_read_as(words: [List<u8>], nodes: [Node]) -> Bool {
+  words.size == nodes.size and every at, word in words { reads_as(word, nodes[at]) }
+}
 
 pub type Request {
   pub readonly patterns: List<Node> = [],
   sources: List<Source> = [],  // Where each of the patterns came from.
   pub readonly exclusions: List<Node> = [],
+  pub readonly exclusion_words: ProofOnly<List<List<u8>>> = proof_only([]),
 }
+  claim all_read_as(@pattern_words(), @patterns) and all_read_as(@exclusion_words, @exclusions)
 
-pub fn Request.new() -> Request { Request {} }
+pub spec fn Request.pattern_words(self) -> [List<u8>] { @sources.map(source => source.text.bytes) }
+
+pub fn Request.new() -> Request {
+  claim result.pattern_words() == [] and result.exclusion_words == []
+
+  Request {}
+}
 
 // Adds the patterns in an argument, or in a line of standard input. One that starts with ! is an
 // exclusion.
 pub fn Request.add(edit self, text: Str, line: Int? = none) {
-  for word in words_outside_comments(text) {
+  claim fails == has_mistake(words_in(text))
+  claim if succeeds {
+    @pattern_words() == (old self).pattern_words() + patterns_in(text)
+      and @exclusion_words == old @exclusion_words + exclusions_in(text)
+  }
+
+  for word in words.outside_comments(text) {
     source = Source { text: word, line }
     if word.starts_with("!") {
       @exclusions.push(parse(source))
+      @exclusion_words = proof_only(@exclusion_words + [word.bytes])
     } else {
       @patterns.push(parse(source))
       @sources.push(source)
@@ -30,7 +74,14 @@ pub fn Request.add(edit self, text: Str, line: Int? = none) {
 
 // Adds every pattern in the text as an exclusion, whether or not it starts with !.
 pub fn Request.exclude(edit self, text: Str) {
-  for word in words_outside_comments(text) { @exclusions.push(parse(Source { text: word })) }
+  claim fails == has_mistake(words_in(text))
+  claim @pattern_words() == (old self).pattern_words()
+  claim if succeeds { @exclusion_words == old @exclusion_words + words_in(text) }
+
+  for word in words.outside_comments(text) {
+    @exclusions.push(parse(Source { text: word }))
+    @exclusion_words = proof_only(@exclusion_words + [word.bytes])
+  }
 }
 
 pub fn Request.check_size(self, limit: Limit) {
@@ -41,22 +92,9 @@ pub fn Request.check_size(self, limit: Limit) {
   }
 }
 
-// Returns false if the text has only whitespace and comments.
-pub fn has_words(text: Str) -> Bool { not words_outside_comments(text).is_empty() }
-
-// A comment runs from a word that starts with # to the end of its line.
-fn words_outside_comments(text: Str) -> List<Str> {
-  var words = List<Str>()
-  for line in text.lines() {
-    for word in line.words() {
-      if word.starts_with("#") { break }
-      words.push(word)
-    }
-  }
-
-  words
-}
-
 fn parse(source: Source) -> Node {
+  claim fails == is_mistaken(source.text)
+  claim if succeeds { reads_as(source.text, result) }
+
   syntax.parse(source.text) catch found { fail Refusal.malformed(messages.mistake(source, found)) }
 }

@@ -1,0 +1,61 @@
+// Splits an argument, or a line of standard input, into words.
+
+// The words of a text. A comment runs from a word that starts with # to the end of its line.
+pub spec fn words_in(text: [u8]) -> [List<u8>] { words_of_lines(lines_in(text)) }
+
+// A byte order mark at the start isn't part of the first line.
+spec fn lines_in(text: [u8]) -> [List<u8>] {
+  if text == "\u{feff}" { return [] }
+  lines = text.line_list()
+  if lines.size > 0 and lines[0].starts_with("\u{feff}") {
+    [lines[0][3..]] + lines[1..]
+  } else {
+    lines
+  }
+}
+
+spec fn words_of_lines(lines: [List<u8>]) -> [List<u8>] {
+  lines.flat_map(line => before_comment(line.word_list()))
+}
+
+spec fn before_comment(words: [List<u8>]) -> [List<u8>] {
+  words[..words.find_where(word => word.starts_with("#")) else words.size]
+}
+
+pub spec fn patterns_in(text: [u8]) -> [List<u8>] {
+  words_in(text).filter(word => not word.starts_with("!"))
+}
+
+pub spec fn exclusions_in(text: [u8]) -> [List<u8>] {
+  words_in(text).filter(word => word.starts_with("!"))
+}
+
+pub spec fn words_in_all(texts: [List<u8>]) -> [List<u8>] { texts.flat_map(text => words_in(text)) }
+
+pub spec fn patterns_in_all(texts: [List<u8>]) -> [List<u8>] {
+  texts.flat_map(text => patterns_in(text))
+}
+
+pub spec fn exclusions_in_all(texts: [List<u8>]) -> [List<u8>] {
+  texts.flat_map(text => exclusions_in(text))
+}
+
+pub fn outside_comments(text: Str) -> List<Str> {
+  claim result == words_in(text)
+
+  var words = List<Str>()
+  for at, line in text.lines() {
+    invariant words == words_of_lines(lines_in(text)[..at])
+
+    spec earlier = words
+    for word in line.words() {
+      invariant words + before_comment(_rest.remaining())
+        == earlier + before_comment(line.bytes.word_list())
+
+      if word.starts_with("#") { break }
+      words.push(word)
+    }
+  }
+
+  words
+}
