@@ -1,6 +1,7 @@
 // The hostrange command. This is the only module that reads or prints.
 import cli
 import io
+import ./expansion
 import ./odometer { Odometer }
 import ./request { Refusal, Request, has_mistake }
 import ./sieve { Sieve, is_excluded }

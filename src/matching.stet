@@ -7,7 +7,7 @@ import ./syntax { Node, digits }
 pub spec fn stands_for(pattern: Node, name: [u8]) -> Bool { spans(pattern, name, 0, name.size) }
 
 // Whether the node stands for name[from..to].
-spec fn spans(node: Node, name: [u8], from: Int, to: Int) -> Bool {
+pub spec fn spans(node: Node, name: [u8], from: Int, to: Int) -> Bool {
   claim if result { 0 <= from <= to <= name.size }
 
   0 <= from <= to <= name.size and match node {
@@ -19,7 +19,7 @@ spec fn spans(node: Node, name: [u8], from: Int, to: Int) -> Bool {
 }
 
 // Whether name[from..to] can be cut into one piece for each of the first `count` parts.
-spec fn parts_span(parts: [Node], count: Int, name: [u8], from: Int, to: Int) -> Bool {
+pub spec fn parts_span(parts: [Node], count: Int, name: [u8], from: Int, to: Int) -> Bool {
   claim if result { from <= to }
 
   if not 0 < count <= parts.size { return from == to }

@@ -25,6 +25,11 @@ pub spec fn Range.includes(self, digits: [u8]) -> Bool {
     and digits == zero_padded(number, @width)
 }
 
+// The number that's `index` steps after the first, with its padding.
+pub spec fn Range.exact_number(self, index: Int) -> [u8] {
+  zero_padded(@first.value() + index * @step.value(), @width)
+}
+
 pub table Flaw | message: Str {
   malformed    | "a range is two numbers and an optional step, as in 1-9 or 01-20/2"
   backward     | "this range ends before it starts"
@@ -99,7 +104,7 @@ pub fn Range.count(self) -> Nat {
 
 // Returns the number that's `index` steps after the first, with its padding.
 pub fn Range.number_at(self, index: u64) -> Text {
-  claim result == zero_padded(@first.value() + index * @step.value(), @width)
+  claim result == @exact_number(index)
   claim @includes(result) == (index < @exact_count())
 
   proof padding_keeps_value(@first.value() + index * @step.value(), @width)
@@ -116,6 +121,21 @@ pub fn Range.has(self, digits: Str) -> Bool {
   distance = number.checked_sub(@first) else return false
   steps = distance.div_rem(@step) else panic("a step is never 0")
   steps.remainder.is_zero() and padded(number, @width) == digits
+}
+
+// The numbers that a range matches are just the ones that it lists.
+pub proof fn includes_its_numbers(range: Range, digits: [u8]) {
+  claim range.includes(digits)
+    == any index in 0..range.exact_count() { digits == range.exact_number(index) }
+
+  found = (value_of_digits(digits, 10) - range.first.value()) / range.step.value()
+  prove if range.includes(digits) {
+    0 <= found < range.exact_count() and digits == range.exact_number(found)
+  }
+
+  prove every index in 0..range.exact_count() { range.includes(range.exact_number(index)) } by {
+    padding_keeps_value(range.first.value() + index * range.step.value(), range.width)
+  }
 }
 
 proof fn digits_are_characters(digits: [u8]) {

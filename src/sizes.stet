@@ -13,7 +13,7 @@ pub data TooLarge {
 
 // A bracket's choices add up, and a sequence's parts multiply.
 pub spec fn exact_size(node: Node) -> Int {
-  claim result >= 0
+  claim result >= 1
 
   match node {
     :text(_) => 1
@@ -24,8 +24,8 @@ pub spec fn exact_size(node: Node) -> Int {
 }
 
 // The size of a sequence's first `count` parts.
-spec fn exact_product(parts: [Node], count: Int) -> Int {
-  claim result >= 0
+pub spec fn exact_product(parts: [Node], count: Int) -> Int {
+  claim result >= 1
 
   if 0 < count <= parts.size {
     exact_product(parts, count - 1) * exact_size(parts[count - 1])

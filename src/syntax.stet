@@ -14,7 +14,9 @@ pub type Node =
   | text(Text)
   | range(Range)
   | sequence(parts: List<Node>)
-  | bracket(span: Span, choices: List<Node>)
+  | bracket(span: Span, choices: Choices)
+
+pub type Choices = List<Node> where it.size > 0
 
 pub data Mistake { span: Span, message: Text }
 
