@@ -6,19 +6,19 @@ import ./sizes { exact_product, exact_size, exact_total }
 import ./syntax { Node }
 
 // The node's names in order, with any repeats.
-pub spec fn names(node: Node) -> [List<u8>] {
+pub spec fn names_of(node: Node) -> [List<u8>] {
   match node {
     :text(text) => [text.bytes]
     :range(range) => range_list(0, range.exact_count()).map(index => range.exact_number(index))
     :sequence(parts) => joined_names(parts, parts.size)
-    :bracket(_, choices) => choices.flat_map(choice => names(choice))
+    :bracket(_, choices) => choices.flat_map(choice => names_of(choice))
   }
 }
 
 // The names of a sequence's first `count` parts. The last of those parts changes fastest.
 pub spec fn joined_names(parts: [Node], count: Int) -> [List<u8>] {
   if not 0 < count <= parts.size { return [[]] }
-  pairs(joined_names(parts, count - 1), names(parts[count - 1]))
+  pairs(joined_names(parts, count - 1), names_of(parts[count - 1]))
 }
 
 pub spec fn pairs(heads: [List<u8>], tails: [List<u8>]) -> [List<u8>] {
@@ -26,7 +26,7 @@ pub spec fn pairs(heads: [List<u8>], tails: [List<u8>]) -> [List<u8>] {
 }
 
 pub spec fn all_names(patterns: [Node]) -> [List<u8>] {
-  patterns.flat_map(pattern => names(pattern))
+  patterns.flat_map(pattern => names_of(pattern))
 }
 
 pub spec fn has_in_any_case(list: [List<u8>], name: [u8]) -> Bool {
@@ -35,7 +35,7 @@ pub spec fn has_in_any_case(list: [List<u8>], name: [u8]) -> Bool {
 
 // The size that's checked against the limit is the number of names.
 pub proof fn size_counts_names(node: Node) {
-  claim names(node).size == exact_size(node)
+  claim names_of(node).size == exact_size(node)
 
   if node is :sequence(parts) { product_counts_names(parts, parts.size) }
   if node is :bracket(_, choices) { total_counts_names(choices, choices.size) }
@@ -47,7 +47,7 @@ pub proof fn product_counts_names(parts: [Node], count: Int) {
   if 0 < count <= parts.size {
     product_counts_names(parts, count - 1)
     size_counts_names(parts[count - 1])
-    pairs_multiply(joined_names(parts, count - 1), names(parts[count - 1]))
+    pairs_multiply(joined_names(parts, count - 1), names_of(parts[count - 1]))
   }
 }
 
@@ -69,14 +69,14 @@ pub proof fn pairs_multiply(heads: [List<u8>], tails: [List<u8>]) {
 
 // A pattern matches just the names that it expands to, so it means the same as an exclusion.
 pub proof fn matches_its_names(pattern: Node, name: [u8]) {
-  claim stands_for(pattern, name) == has_in_any_case(names(pattern), name)
+  claim stands_for(pattern, name) == has_in_any_case(names_of(pattern), name)
 
   spans_its_names(pattern, name, 0, name.size)
 }
 
 proof fn spans_its_names(node: Node, name: [u8], from: Int, to: Int) {
   require 0 <= from <= to <= name.size
-  claim spans(node, name, from, to) == has_in_any_case(names(node), name[from..to])
+  claim spans(node, name, from, to) == has_in_any_case(names_of(node), name[from..to])
 
   match node {
     :text(_) => {}
@@ -90,7 +90,7 @@ proof fn spans_its_names(node: Node, name: [u8], from: Int, to: Int) {
     :sequence(parts) => parts_span_their_names(parts, parts.size, name, from, to)
     :bracket(_, choices) => {
       prove every choice in choices {
-        spans(choice, name, from, to) == has_in_any_case(names(choice), name[from..to])
+        spans(choice, name, from, to) == has_in_any_case(names_of(choice), name[from..to])
       } by {
         spans_its_names(choice, name, from, to)
       }
@@ -105,7 +105,7 @@ proof fn parts_span_their_names(parts: [Node], count: Int, name: [u8], from: Int
 
   if 0 < count <= parts.size {
     heads = joined_names(parts, count - 1)
-    tails = names(parts[count - 1])
+    tails = names_of(parts[count - 1])
     prove every cut in from..=to {
       parts_span(parts, count - 1, name, from, cut) == has_in_any_case(heads, name[from..cut])
         and spans(parts[count - 1], name, cut, to) == has_in_any_case(tails, name[cut..to])
