@@ -1,10 +1,10 @@
 // The hostrange command. This is the only module that reads or prints.
 import cli
 import io
-import ./expansion
+import ./expansion { all_names }
 import ./odometer { Odometer }
 import ./request { Refusal, Request, has_mistake }
-import ./sieve { Sieve, is_excluded }
+import ./sieve { Sieve, is_excluded, sifted }
 import ./sizes { Limit }
 import ./words { exclusions_in_all, patterns_in_all, words_in_all }
 
@@ -119,26 +119,35 @@ fn read_input(edit wanted: Request) {
   }
 }
 
+spec fn printed_names() -> [List<u8>] { Console.print.calls.map(call => call.args.t.bytes) }
+
 fn print_names(wanted: Request) {
+  claim printed_names() == sifted(all_names(wanted.patterns), wanted.exclusions)
   claim before Console.print(line) { not is_excluded(line, wanted.exclusions) }
   claim before Console.print(line) {
     not any Console.print(earlier) returned _ { earlier.lower_ascii() == line.lower_ascii() }
   }
 
+  spec var made = List<List<u8>>()
   var sieve = Sieve(wanted.exclusions)
-  for pattern in wanted.patterns {
-    invariant every other: Text {
-      if is_excluded(other, wanted.exclusions) { sieve.blocks(other) }
-    }
+  for at, pattern in wanted.patterns {
+    invariant made == all_names(wanted.patterns[..at])
+    invariant sieve.has_seen(made, wanted.exclusions)
+    invariant printed_names() == sifted(made, wanted.exclusions)
+    invariant every Console.print(earlier) returned _ { sieve.blocks(earlier) }
 
     for name in Odometer(pattern) {
-      invariant every other: Text {
-        if is_excluded(other, wanted.exclusions) { sieve.blocks(other) }
-      }
-
+      invariant made + _rest.remaining() == all_names(wanted.patterns[..at + 1])
+      invariant sieve.has_seen(made, wanted.exclusions)
+      invariant printed_names() == sifted(made, wanted.exclusions)
       invariant every Console.print(earlier) returned _ { sieve.blocks(earlier) }
 
+      prove every other: Text {
+        other.equals_no_case_ascii(name) == (other.lower_ascii() == name.lower_ascii())
+      }
+
       if sieve.admit(name) { Console.print(name) }
+      spec made += [name.bytes]
     }
   }
 }

@@ -1,4 +1,5 @@
 // Decides which names are printed. As in DNS, names that differ only in case are the same machine.
+import ./expansion { has_in_any_case }
 import ./matching
 import ./syntax { Node }
 
@@ -9,12 +10,29 @@ pub type Sieve {
   exclusions: List<Node> = [],
 }
 
-pub spec fn is_excluded(name: Str, exclusions: [Node]) -> Bool {
-  any exclusion in exclusions { matching.stands_for(exclusion, name.lower_ascii().bytes) }
+pub spec fn is_excluded(name: [u8], exclusions: [Node]) -> Bool {
+  any exclusion in exclusions { matching.stands_for(exclusion, name.lower_ascii()) }
+}
+
+// The names that should be printed: each one where it first comes up, unless it's excluded.
+pub spec fn sifted(names: [List<u8>], exclusions: [Node]) -> [List<u8>] {
+  claim result.size <= names.size
+
+  name = names.last() else return []
+  earlier = names[..names.size - 1]
+  is_dropped = is_excluded(name, exclusions) or has_in_any_case(earlier, name)
+  sifted(earlier, exclusions) + if is_dropped { [] } else { [name] }
 }
 
 pub spec fn Sieve.blocks(self, name: Str) -> Bool {
   @spent.has(name.lower_ascii()) or is_excluded(name, @exclusions)
+}
+
+// Whether the sieve is just as it should be after it has been given these names.
+pub spec fn Sieve.has_seen(self, names: [List<u8>], exclusions: [Node]) -> Bool {
+  every name: Text {
+    @blocks(name) == (is_excluded(name, exclusions) or has_in_any_case(names, name))
+  }
 }
 
 pub fn Sieve.new(exclusions: [Node]) -> Sieve {
