@@ -1,9 +1,9 @@
 // The hostrange command. This is the only module that reads or prints.
 import cli
 import io
-import ./expansion { all_names }
+import ./expansion { all_names, has_in_any_case }
 import ./odometer { Odometer }
-import ./request { Refusal, Request, has_mistake }
+import ./request { Refusal, Request, any_covers, has_mistake }
 import ./sieve { Sieve, is_excluded, sifted }
 import ./sizes { Limit }
 import ./words { exclusions_in_all, patterns_in_all, words_in_all }
@@ -49,14 +49,24 @@ spec fn has_only_exclusions(options: Options) -> Bool {
   }
 }
 
-fn read_request(options: Options) -> Request {
-  claim if succeeds {
-    result.pattern_words() == written_patterns(options, input_lines())
-  }
+spec fn is_as_written(wanted: Request, options: Options) -> Bool {
+  wanted.pattern_words() == written_patterns(options, input_lines())
+    and wanted.exclusion_words == written_exclusions(options, input_lines())
+}
 
-  claim if succeeds {
-    result.exclusion_words == written_exclusions(options, input_lines())
-  }
+spec fn has_written_mistake(options: Options) -> Bool {
+  has_mistake(words_in_all(options.exclude))
+    or has_mistake(words_in_all(options.patterns))
+    or has_mistake(words_in_all(input_lines()))
+}
+
+spec fn is_input_unusable() -> Bool {
+  Terminal.is_terminal returned true or io.Reader.read_line failed _
+}
+
+fn read_request(options: Options) -> Request {
+  claim fails == (has_written_mistake(options) or is_input_unusable())
+  claim if succeeds { is_as_written(result, options) }
 
   // Standard input is read to its end, or else not at all.
   claim if succeeds and has_only_exclusions(options) { last io.Reader.read_line returned none }
@@ -74,6 +84,8 @@ fn read_request(options: Options) -> Request {
 fn read_arguments(options: Options) -> Request {
   claim if succeeds { result.pattern_words() == written_patterns(options, []) }
   claim if succeeds { result.exclusion_words == written_exclusions(options, []) }
+  claim fails
+    == (has_mistake(words_in_all(options.exclude)) or has_mistake(words_in_all(options.patterns)))
 
   var wanted = Request()
   for at, argument in options.exclude {
@@ -95,6 +107,7 @@ fn read_arguments(options: Options) -> Request {
 
 fn read_input(edit wanted: Request) {
   claim if succeeds { last io.Reader.read_line returned none }
+  claim fails == (has_mistake(words_in_all(input_lines())) or is_input_unusable())
   claim if succeeds {
     wanted.pattern_words() == (old wanted).pattern_words() + patterns_in_all(input_lines())
   }
@@ -109,6 +122,7 @@ fn read_input(edit wanted: Request) {
 
   var input = io.stdin(), line_number = 0
   while input.read_line() is some(line) {
+    invariant not has_mistake(words_in_all(input_lines())) and not is_input_unusable()
     invariant wanted.pattern_words()
       == (old wanted).pattern_words() + patterns_in_all(input_lines())
     invariant wanted.exclusion_words
@@ -159,19 +173,47 @@ fn run(options: Options) {
   }
 
   // Nothing is printed if any word has a mistake.
-  claim before Console.print(_) {
-    not has_mistake(written_patterns(options, input_lines()))
-      and not has_mistake(written_exclusions(options, input_lines()))
-  }
+  claim before Console.print(_) { not has_written_mistake(options) }
 
   // No name is printed that the user excluded, however the exclusion was given.
   claim before Console.print(name) {
-    every word in written_exclusions(options, input_lines()) { not request.covers(word, name) }
+    not any_covers(written_exclusions(options, input_lines()), name)
   }
 
+  // The names come out in order, and only their number can get them refused.
+  claim every read_request(_) returned wanted {
+    is_as_written(wanted, options)
+      and if all_names(wanted.patterns).size <= options.limit {
+        succeeds and printed_names() == sifted(all_names(wanted.patterns), wanted.exclusions)
+      } else {
+        fails Refusal(:too_large(_))
+      }
+  }
+
+  // No machine that the user asked for is missed, and no other is named.
+  claim if succeeds {
+    every name: Text {
+      has_in_any_case(printed_names(), name)
+        == (any_covers(written_patterns(options, input_lines()), name)
+          and not any_covers(written_exclusions(options, input_lines()), name))
+    }
+  }
+
+  claim printed_names().size <= options.limit
+
   wanted = read_request(options)
+  proof expansion.total_counts_names(wanted.patterns, wanted.patterns.size)
   wanted.check_size(options.limit)
   print_names(wanted)
+
+  prove every name: Text {
+    has_in_any_case(printed_names(), name)
+      == (any_covers(wanted.pattern_words(), name) and not any_covers(wanted.exclusion_words, name))
+  } by {
+    sieve.sifted_has(wanted.patterns, wanted.exclusions, name)
+    request.covers_as_parsed(wanted.pattern_words(), wanted.patterns, name)
+    request.covers_as_parsed(wanted.exclusion_words, wanted.exclusions, name)
+  }
 }
 
 fn report(exit_code: u8, message: Str) -> u8 {
@@ -182,6 +224,11 @@ fn report(exit_code: u8, message: Str) -> u8 {
 fn main() -> u8 {
   // The claims on `run` cover all that's printed, apart from the help.
   claim never uses Stdout except [run, cli.read, cli.report]
+  claim before run(given) {
+    not run called and any cli.read<Options>(_, _, _, _, _) returned options { given == options }
+  }
+
+  claim if cli.read<Options>(_, _, _, _, _) returned _ { (result == 0) == (run returned _) }
 
   options = cli.read<Options>("hostrange") catch e { return cli.report(e) }
   run(options) catch e {

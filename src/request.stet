@@ -24,10 +24,12 @@ pub spec fn has_mistake(words: [List<u8>]) -> Bool {
   any word in words { is_mistaken(word) }
 }
 
-// Whether the word is a pattern that stands for the name.
-pub spec fn covers(word: [u8], name: [u8]) -> Bool {
-  any node: Node {
-    reads_as(word, node) and matching.stands_for(node, name.lower_ascii())
+// Whether one of the words is a pattern that stands for the name.
+pub spec fn any_covers(words: [List<u8>], name: [u8]) -> Bool {
+  any word in words {
+    any node: Node {
+      reads_as(word, node) and matching.stands_for(node, name.lower_ascii())
+    }
   }
 }
 
@@ -55,6 +57,7 @@ pub fn Request.new() -> Request {
 // exclusion.
 pub fn Request.add(edit self, text: Str, line: Int? = none) {
   claim fails == has_mistake(words_in(text))
+  claim never fails :too_large(_)
   claim if succeeds {
     @pattern_words() == (old self).pattern_words() + patterns_in(text)
       and @exclusion_words == old @exclusion_words + exclusions_in(text)
@@ -75,6 +78,7 @@ pub fn Request.add(edit self, text: Str, line: Int? = none) {
 // Adds every pattern in the text as an exclusion, whether or not it starts with !.
 pub fn Request.exclude(edit self, text: Str) {
   claim fails == has_mistake(words_in(text))
+  claim never fails :too_large(_)
   claim @pattern_words() == (old self).pattern_words()
   claim if succeeds { @exclusion_words == old @exclusion_words + words_in(text) }
 
@@ -86,6 +90,7 @@ pub fn Request.exclude(edit self, text: Str) {
 
 pub fn Request.check_size(self, limit: Limit) {
   claim fails == (sizes.exact_total(@patterns) > limit)
+  claim if fails { fails :too_large(_) }
 
   sizes.check(@patterns, limit) catch excess {
     fail Refusal.too_large(messages.too_large(@sources[excess.pattern], excess, limit))
@@ -97,4 +102,10 @@ fn parse(source: Source) -> Node {
   claim if succeeds { reads_as(source.text, result) }
 
   syntax.parse(source.text) catch found { fail Refusal.malformed(messages.mistake(source, found)) }
+}
+
+pub proof fn covers_as_parsed(words: [List<u8>], nodes: [Node], name: [u8]) {
+  require all_read_as(words, nodes)
+  claim any_covers(words, name)
+    == any node in nodes { matching.stands_for(node, name.lower_ascii()) }
 }

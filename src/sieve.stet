@@ -1,5 +1,5 @@
 // Decides which names are printed. As in DNS, names that differ only in case are the same machine.
-import ./expansion { has_in_any_case }
+import ./expansion { all_names, has_in_any_case, names_of }
 import ./matching
 import ./syntax { Node }
 
@@ -69,4 +69,33 @@ pub fn Sieve.admit(edit self, name: Str) -> Bool {
   key = name.lower_ascii()
   if @exclusions.any(exclusion => matching.matches(exclusion, key)) { return false }
   @spent.put(key)
+}
+
+// Sifting leaves just the names that a pattern matches and no exclusion does.
+pub proof fn sifted_has(patterns: [Node], exclusions: [Node], name: [u8]) {
+  spec lower = name.lower_ascii()
+  claim has_in_any_case(sifted(all_names(patterns), exclusions), name)
+    == (not is_excluded(name, exclusions)
+      and any pattern in patterns { matching.stands_for(pattern, lower) })
+
+  only_exclusions_drop(all_names(patterns), exclusions, name)
+  prove every listed in all_names(patterns) {
+    name.equals_no_case_ascii(listed) == lower.equals_no_case_ascii(listed)
+  }
+
+  prove every pattern in patterns {
+    matching.stands_for(pattern, lower) == has_in_any_case(names_of(pattern), lower)
+  } by {
+    expansion.matches_its_names(pattern, lower)
+  }
+}
+
+proof fn only_exclusions_drop(names: [List<u8>], exclusions: [Node], name: [u8]) {
+  claim has_in_any_case(sifted(names, exclusions), name)
+    == (has_in_any_case(names, name) and not is_excluded(name, exclusions))
+
+  if names.last() is some(last) {
+    only_exclusions_drop(names[..names.size - 1], exclusions, name)
+    prove name.equals_no_case_ascii(last) == (name.lower_ascii() == last.lower_ascii())
+  }
 }
