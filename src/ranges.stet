@@ -55,19 +55,24 @@ spec fn is_sound(first: [u8], last: [u8], step: [u8]) -> Bool {
     and zero_padded(value_of_digits(last, 10), first.size) == last
 }
 
+// The three numbers of FIRST-LAST or FIRST-LAST/STEP.
+spec fn first_in(text: [u8]) -> [u8] { text.cut('/').0.cut('-').0 }
+spec fn last_in(text: [u8]) -> [u8] { text.cut('/').0.cut('-').1 else [] }
+spec fn step_in(text: [u8]) -> [u8] { text.cut('/').1 else "1".bytes }
+
+// Whether the text has this range's step, and both of its ends exactly as they come out.
+pub spec fn Range.is_written_as(self, text: [u8]) -> Bool {
+  is_sound(first_in(text), last_in(text), step_in(text))
+    and @width == first_in(text).size
+    and zero_padded(@first.value(), @width) == first_in(text)
+    and zero_padded(@last.value(), @width) == last_in(text)
+    and @step.value() == value_of_digits(step_in(text), 10)
+}
+
 // Reads FIRST-LAST or FIRST-LAST/STEP. Every number is padded to the width of FIRST.
 pub fn parse(text: Str) -> Range {
-  spec written_ends = text.bytes.cut('/').0.cut('-')
-  spec written_step = text.bytes.cut('/').1 else "1".bytes
-  claim succeeds == is_sound(written_ends.0, written_ends.1 else [], written_step)
-
-  // Both ends come out exactly as they were written.
-  claim if succeeds {
-    result.width == written_ends.0.size
-      and zero_padded(result.first.value(), result.width) == written_ends.0
-      and zero_padded(result.last.value(), result.width) == (written_ends.1 else [])
-      and result.step.value() == value_of_digits(written_step, 10)
-  }
+  claim succeeds == is_sound(first_in(text), last_in(text), step_in(text))
+  claim if succeeds { result.is_written_as(text) }
 
   (ends, step_digits) = text.cut('/')
   (first_digits, some(last_digits)) = ends.cut('-') else fail Flaw.malformed

@@ -4,6 +4,8 @@
 //     sequence = { text | bracket }
 //     bracket  = "[" choice { "," choice } "]"
 //     choice   = range | sequence
+part proofs/syntax
+
 import scan { Scanner }
 import ./ranges { Range }
 
@@ -24,8 +26,72 @@ pub const digits = ascii_set("0123456789")
 const name_bytes = ascii_set_where(c => c is 'a'..='z' | 'A'..='Z' | '0'..='9' | '-' | '.' | '_')
 const choice_ends = ascii_set(",]")
 
+// Whether text[from..to] is this node, written out by the grammar above.
+pub spec fn is_written(node: Node, text: [u8], from: Int, to: Int) -> Bool {
+  claim if result { 0 <= from <= to <= text.size }
+
+  0 <= from <= to <= text.size and match node {
+    :text(piece) => text[from..to] == piece.bytes and is_name(piece)
+    :range(range) => range.is_written_as(text[from..to])
+    :sequence(parts) => are_parts_written(parts, parts.size, text, from, to)
+    :bracket(span, choices) => span.start == from
+      and span.end == to
+      and from + 2 < to
+      and text[from] == '['
+      and text[to - 1] == ']'
+      and are_choices_written(choices, choices.size, text, from + 1, to - 1)
+  }
+}
+
+spec fn is_name(text: [u8]) -> Bool {
+  every byte in text {
+    byte.is_letter() or byte.is_digit() or byte is '-' | '.' | '_'
+  }
+}
+
+// The same, for the first `count` parts, one after another.
+spec fn are_parts_written(parts: [Node], count: Int, text: [u8], from: Int, to: Int) -> Bool {
+  if not 0 < count <= parts.size { return from == to }
+  parts[count - 1] is :text(_) | :bracket(_, _) and any cut in from..=to {
+    are_parts_written(parts, count - 1, text, from, cut)
+      and is_written(parts[count - 1], text, cut, to)
+  }
+}
+
+// The same, for the first `count` choices, with commas between them.
+spec fn are_choices_written(choices: [Node], count: Int, text: [u8], from: Int, to: Int) -> Bool {
+  0 < count <= choices.size and any cut in from..=to {
+    is_written(choices[count - 1], text, cut, to)
+      and (choices[count - 1] is :range(_)) == starts_as_range(text[cut..])
+      and if count == 1 {
+        cut == from
+      } else {
+        cut > 0
+          and text[cut - 1] == ','
+          and are_choices_written(choices, count - 1, text, from, cut - 1)
+      }
+  }
+}
+
+// A choice has to be a range if it starts with digits and then - or .., or is like a-f.
+spec fn starts_as_range(rest: [u8]) -> Bool {
+  digit_count = rest.find_where(byte => not byte.is_digit()) else rest.size
+  (digit_count > 0
+      and (rest[digit_count..].starts_with("-") or rest[digit_count..].starts_with("..")))
+    or (rest.size >= 4
+      and rest[0].is_letter()
+      and rest[1] == '-'
+      and rest[2].is_letter()
+      and rest[3] is ',' | ']')
+}
+
 // A leading ! is skipped. What it means is up to the caller.
 pub fn parse(pattern: Str) -> Node {
+  claim if succeeds {
+    result is :sequence(_)
+      and is_written(result, pattern, Int(pattern.starts_with("!")), pattern.size)
+  }
+
   whole = Span { start: 0, end: pattern.size }
   var input = scan.new(pattern)
   _ = input.eat("!")
@@ -43,17 +109,37 @@ pub fn parse(pattern: Str) -> Node {
 
 // Stops at the first character that can't be part of a sequence.
 fn parse_sequence(edit input: Scanner) -> Node {
+  proved require is_in_place(input)
+  claim if succeeds {
+    result is :sequence(_) and has_read(result, old input, input)
+  }
+
+  spec start = input.offset()
   var parts = List<Node>()
   loop {
+    invariant is_in_place(input) and input.text == (old input).text
+    invariant start <= input.offset()
+      and are_parts_written(parts, parts.size, input.text, start, input.offset())
+
+    spec text_start = input.offset()
     text = input.eat_while(name_bytes)
+    proof one_more_part(parts, :text(text), input.text, start, text_start, input.offset())
     if not text.is_empty() { parts.push(:text(text)) }
     if input.peek_byte() != '[' { return :sequence(parts) }
-    parts.push(parse_bracket(edit input))
+
+    spec bracket_start = input.offset()
+    bracket = parse_bracket(edit input)
+    proof one_more_part(parts, bracket, input.text, start, bracket_start, input.offset())
+    parts.push(bracket)
   }
 }
 
 fn parse_bracket(edit input: Scanner) -> Node {
   max_depth 1000  // Every walk over a Node is recursive, and has to fit on the stack.
+  proved require is_in_place(input) and input.rest.starts_with("[")
+  claim if succeeds {
+    result is :bracket(_, _) and has_read(result, old input, input)
+  }
 
   start = input.offset()
   _ = input.eat("[")
@@ -63,8 +149,15 @@ fn parse_bracket(edit input: Scanner) -> Node {
 
   var choices = List<Node>()
   loop {
+    invariant is_in_place(input) and input.text == (old input).text
+    invariant is_before_choice(choices, input.text, start + 1, input.offset())
+    invariant choices.size > 0 or not input.rest.starts_with("]")
+
+    spec choice_start = input.offset()
     is_range = looks_like_range(input.rest)
-    choices.push(if is_range { parse_range(edit input) } else { parse_sequence(edit input) })
+    choice = if is_range { parse_range(edit input) } else { parse_sequence(edit input) }
+    proof one_more_choice(choices, choice, input.text, start + 1, choice_start, input.offset())
+    choices.push(choice)
     if input.eat("]") { return :bracket(span_since(input, start), choices) }
     if input.is_at_end() {
       fail Mistake {
@@ -80,6 +173,8 @@ fn parse_bracket(edit input: Scanner) -> Node {
 // Tests the start of a choice. This takes in slips such as 1-, 1..5 and a-f, so that they're
 // refused as ranges and don't turn quietly into a name.
 fn looks_like_range(rest: Str) -> Bool {
+  claim result == starts_as_range(rest)
+
   if rest.bytes is [from, '-', to, ',' | ']', ..] and from.is_letter() and to.is_letter() {
     return true
   }
@@ -89,6 +184,9 @@ fn looks_like_range(rest: Str) -> Bool {
 }
 
 fn parse_range(edit input: Scanner) -> Node {
+  proved require is_in_place(input)
+  claim if succeeds { result is :range(_) and has_read(result, old input, input) }
+
   start = input.offset()
   range = ranges.parse(input.eat_until_one_of(choice_ends)) catch flaw {
     fail Mistake { span: span_since(input, start), message: flaw.message }

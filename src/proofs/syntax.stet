@@ -1,0 +1,75 @@
+// Proves that each node that the parser builds is what the text that it read says.
+part of syntax
+
+spec fn is_in_place(input: Scanner) -> Bool {
+  input.rest.bytes == input.text.bytes[input.offset()..]
+}
+
+// Whether the scanner has moved on by just this node.
+spec fn has_read(node: Node, before: Scanner, after: Scanner) -> Bool {
+  is_in_place(after)
+    and after.text == before.text
+    and is_written(node, after.text, before.offset(), after.offset())
+}
+
+// Whether text[from..to] has these choices, each followed by a comma.
+spec fn is_before_choice(choices: [Node], text: [u8], from: Int, to: Int) -> Bool {
+  if choices.is_empty() { return from == to }
+  from < to
+    and 0 < to <= text.size
+    and text[to - 1] == ','
+    and are_choices_written(choices, choices.size, text, from, to - 1)
+}
+
+proof fn one_more_part(parts: [Node], part: Node, text: [u8], from: Int, cut: Int, to: Int) {
+  require from <= cut, are_parts_written(parts, parts.size, text, from, cut)
+  require part is :text(_) | :bracket(_, _), is_written(part, text, cut, to)
+  claim are_parts_written(parts + [part], parts.size + 1, text, from, to)
+
+  same_first_parts(parts, part, parts.size, text, from, cut)
+}
+
+proof fn same_first_parts(parts: [Node], part: Node, count: Int, text: [u8], from: Int, to: Int) {
+  require 0 <= count <= parts.size
+  claim are_parts_written(parts + [part], count, text, from, to)
+    == are_parts_written(parts, count, text, from, to)
+
+  if count > 0 {
+    prove every cut in from..=to {
+      are_parts_written(parts + [part], count - 1, text, from, cut)
+        == are_parts_written(parts, count - 1, text, from, cut)
+    } by {
+      same_first_parts(parts, part, count - 1, text, from, cut)
+    }
+  }
+}
+
+proof fn one_more_choice(choices: [Node], choice: Node, text: [u8], from: Int, cut: Int, to: Int) {
+  require is_before_choice(choices, text, from, cut), is_written(choice, text, cut, to)
+  require (choice is :range(_)) == starts_as_range(text[cut..])
+  claim are_choices_written(choices + [choice], choices.size + 1, text, from, to)
+
+  same_first_choices(choices, choice, choices.size, text, from, cut - 1)
+}
+
+proof fn same_first_choices(
+  choices: [Node],
+  choice: Node,
+  count: Int,
+  text: [u8],
+  from: Int,
+  to: Int,
+) {
+  require 0 <= count <= choices.size
+  claim are_choices_written(choices + [choice], count, text, from, to)
+    == are_choices_written(choices, count, text, from, to)
+
+  if count > 0 {
+    prove every cut in from..=to {
+      are_choices_written(choices + [choice], count - 1, text, from, cut - 1)
+        == are_choices_written(choices, count - 1, text, from, cut - 1)
+    } by {
+      same_first_choices(choices, choice, count - 1, text, from, cut - 1)
+    }
+  }
+}
