@@ -15,7 +15,26 @@ pub fn mistake(source: Source, found: Mistake) -> Text {
   "{place(source, found.span)}: {found.message}\n{underlined(source.text, found.span)}"
 }
 
+// Whether the message begins with the line and the column of this bracket, or else of the pattern.
+pub spec fn points_to(message: [u8], source: Source, bracket: Span?) -> Bool {
+  line = if source.line is some(number) {
+    "line ".bytes + signed_decimal(number) + ", ".bytes
+  } else {
+    []
+  }
+
+  column = if bracket is some(span) {
+    signed_decimal(span.start + 1) + ": this bracket".bytes
+  } else {
+    "1: this pattern".bytes
+  }
+
+  message.starts_with(line + "column ".bytes + column)
+}
+
 pub fn too_large(source: Source, excess: TooLarge, limit: Limit) -> Text {
+  claim points_to(result, source, excess.bracket)
+
   span = excess.bracket else Span { start: 0, end: source.text.size }
   culprit = if excess.bracket is none { "pattern" } else { "bracket" }
   "{place(source, span)}: this {culprit} pushes the size over the limit of {limit.with_commas()}\n"

@@ -1,7 +1,7 @@
 // Gathers the patterns and exclusions of one run.
 import ./matching
 import ./messages { Source }
-import ./sizes { Limit }
+import ./sizes { Limit, TooLarge }
 import ./syntax { Node }
 import ./words { exclusions_in, patterns_in, words_in }
 
@@ -14,6 +14,7 @@ pub spec fn reads_as(word: [u8], node: Node) -> Bool {
     and word.size <= Size.max_items()
     and syntax.parse(word) returns parsed
     and parsed == node
+    and syntax.is_whole_pattern(node, word)
 }
 
 spec fn is_mistaken(word: [u8]) -> Bool {
@@ -91,9 +92,25 @@ pub fn Request.exclude(edit self, text: Str) {
 pub fn Request.check_size(self, limit: Limit) {
   claim fails == (sizes.exact_total(@patterns) > limit)
   claim if fails { fails :too_large(_) }
+  claim if fails :too_large(message) {
+    any excess: TooLarge {
+      sizes.is_to_blame(excess, @patterns, limit)
+        and messages.points_to(message, @sources[excess.pattern], excess.bracket)
+        and if excess.bracket is some(span) {
+          syntax.is_bracketed(@sources[excess.pattern].text, span)
+        } else {
+          sizes.exact_total(@patterns[..excess.pattern]) == limit
+        }
+    }
+  }
 
   sizes.check(@patterns, limit) catch excess {
-    fail Refusal.too_large(messages.too_large(@sources[excess.pattern], excess, limit))
+    source = @sources[excess.pattern]
+    spec root = @patterns[excess.pattern]
+    prove reads_as(@pattern_words()[excess.pattern], root)
+    prove syntax.is_whole_pattern(root, source.text)
+    proof sizes.blame_is_in_pattern(root, source.text, excess.bracket)
+    fail Refusal.too_large(messages.too_large(source, excess, limit))
   }
 }
 

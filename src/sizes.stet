@@ -89,7 +89,7 @@ pub spec fn is_to_blame(excess: TooLarge, patterns: [Node], limit: Int) -> Bool 
 }
 
 // Whether the node has a bracket at this place that stands for more than one name.
-spec fn grows_at(node: Node, place: Span) -> Bool {
+pub spec fn grows_at(node: Node, place: Span) -> Bool {
   match node {
     :text(_) | :range(_) => false
     :sequence(parts) => any at in 0..parts.size { grows_at(parts[at], place) }

@@ -26,6 +26,10 @@ pub const digits = ascii_set("0123456789")
 const name_bytes = ascii_set_where(c => c is 'a'..='z' | 'A'..='Z' | '0'..='9' | '-' | '.' | '_')
 const choice_ends = ascii_set(",]")
 
+pub spec fn is_whole_pattern(root: Node, text: [u8]) -> Bool {
+  root is :sequence(_) and is_written(root, text, Int(text.starts_with("!")), text.size)
+}
+
 // Whether text[from..to] is this node, written out by the grammar above.
 pub spec fn is_written(node: Node, text: [u8], from: Int, to: Int) -> Bool {
   claim if result { 0 <= from <= to <= text.size }
@@ -41,6 +45,10 @@ pub spec fn is_written(node: Node, text: [u8], from: Int, to: Int) -> Bool {
       and text[to - 1] == ']'
       and are_choices_written(choices, choices.size, text, from + 1, to - 1)
   }
+}
+
+pub spec fn is_bracketed(text: [u8], span: Span) -> Bool {
+  span.start < span.end <= text.size and text[span.start] == '[' and text[span.end - 1] == ']'
 }
 
 spec fn is_name(text: [u8]) -> Bool {
@@ -87,10 +95,7 @@ spec fn starts_as_range(rest: [u8]) -> Bool {
 
 // A leading ! is skipped. What it means is up to the caller.
 pub fn parse(pattern: Str) -> Node {
-  claim if succeeds {
-    result is :sequence(_)
-      and is_written(result, pattern, Int(pattern.starts_with("!")), pattern.size)
-  }
+  claim if succeeds { is_whole_pattern(result, pattern) }
 
   whole = Span { start: 0, end: pattern.size }
   var input = scan.new(pattern)

@@ -68,3 +68,37 @@ proof fn later_choices(choices: [Node], few: Int, count: Int, bracket: Span, roo
 
   if few < count { later_choices(choices, few, count - 1, bracket, room) }
 }
+
+// In a parsed pattern, what's blamed is a bracket of the text.
+pub proof fn blame_is_in_pattern(root: Node, text: [u8], bracket: Span?) {
+  require syntax.is_whole_pattern(root, text)
+  claim if bracket is some(span) and grows_at(root, span) { syntax.is_bracketed(text, span) }
+  claim not has_bare_range(root)
+
+  prove syntax.is_written_in(root, text)
+
+  blame_is_written(root, text, bracket else Span { start: 0, end: 0 })
+}
+
+proof fn blame_is_written(node: Node, text: [u8], place: Span) {
+  require syntax.is_written_in(node, text)
+  claim if grows_at(node, place) { syntax.is_bracketed(text, place) }
+  claim node is :range(_) or not has_bare_range(node)
+
+  syntax.children_are_written(node, text)
+  if node is :sequence(parts) {
+    prove every part in parts {
+      not has_bare_range(part) and (not grows_at(part, place) or syntax.is_bracketed(text, place))
+    } by {
+      blame_is_written(part, text, place)
+    }
+  }
+
+  if node is :bracket(_, choices) {
+    prove every choice in choices {
+      not grows_at(choice, place) or syntax.is_bracketed(text, place)
+    } by {
+      blame_is_written(choice, text, place)
+    }
+  }
+}

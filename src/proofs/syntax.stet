@@ -73,3 +73,69 @@ proof fn same_first_choices(
     }
   }
 }
+
+pub spec fn is_written_in(node: Node, text: [u8]) -> Bool {
+  any from in 0..=text.size {
+    any to in from..=text.size { is_written(node, text, from, to) }
+  }
+}
+
+pub proof fn children_are_written(node: Node, text: [u8]) {
+  require is_written_in(node, text)
+  claim are_children_written(node, text)
+
+  prove every from in 0..=text.size {
+    every to in from..=text.size {
+      if is_written(node, text, from, to) { are_children_written(node, text) }
+    }
+  } by {
+    if node is :sequence(parts) { each_part_is_written(parts, parts.size, text, from, to) }
+    if node is :bracket(_, choices) {
+      each_choice_is_written(choices, choices.size, text, from + 1, to - 1)
+    }
+  }
+}
+
+spec fn are_children_written(node: Node, text: [u8]) -> Bool {
+  match node {
+    :text(_) | :range(_) => true
+    :sequence(parts) => every part in parts {
+      part is :text(_) | :bracket(_, _) and is_written_in(part, text)
+    }
+    :bracket(_, choices) => every choice in choices { is_written_in(choice, text) }
+  }
+}
+
+proof fn each_part_is_written(parts: [Node], count: Int, text: [u8], from: Int, to: Int) {
+  require count <= parts.size, are_parts_written(parts, count, text, from, to)
+  claim every at in 0..count {
+    parts[at] is :text(_) | :bracket(_, _) and is_written_in(parts[at], text)
+  }
+
+  if count > 0 {
+    prove every cut in from..=to {
+      if are_parts_written(parts, count - 1, text, from, cut) {
+        every at in 0..count - 1 {
+          parts[at] is :text(_) | :bracket(_, _) and is_written_in(parts[at], text)
+        }
+      }
+    } by {
+      each_part_is_written(parts, count - 1, text, from, cut)
+    }
+  }
+}
+
+proof fn each_choice_is_written(choices: [Node], count: Int, text: [u8], from: Int, to: Int) {
+  require are_choices_written(choices, count, text, from, to)
+  claim count <= choices.size and every at in 0..count { is_written_in(choices[at], text) }
+
+  if count > 1 {
+    prove every cut in from..=to {
+      if are_choices_written(choices, count - 1, text, from, cut - 1) {
+        every at in 0..count - 1 { is_written_in(choices[at], text) }
+      }
+    } by {
+      each_choice_is_written(choices, count - 1, text, from, cut - 1)
+    }
+  }
+}
