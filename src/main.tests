@@ -207,6 +207,12 @@ test "a pattern excludes all of its own names" (pieces: List<Piece>) with scenar
   with_tool(() => { expect run_command("'{pattern}' '!{pattern}'") == prints("") })
 }
 
+// Returns the part of an error's pattern that has ^ under it.
+fn underlined_in(error: Str) -> Text {
+  [_, excerpt, marks, ..] = error.lines() else panic("the error shows a pattern")
+  excerpt[marks.size - marks.count("^")..marks.size]
+}
+
 test "the limit and the blame match the model's" (drawn: [List<Piece>], pick: u16) with scenarios {
   patterns = patterns_from(drawn)
   size = patterns.sum(pattern => model.expanded(pattern).size)
@@ -220,6 +226,16 @@ test "the limit and the blame match the model's" (drawn: [List<Piece>], pick: u1
       expect actual.exit_code == 1 and actual.stdout == ""
       expect actual.stderr.starts_with("hostrange: line {line}, column {column}: this {kind} ")
       expect actual.stderr.contains("The full size is {size.with_commas()} names")
+
+      pattern = patterns[line - 1]
+      blamed = if kind == "bracket" { model.bracket_at(pattern, column - 1) } else { pattern }
+      shown = if blamed.size <= 43 {
+        blamed
+      } else {
+        "{blamed.first_bytes(20)}...{blamed.last_bytes(20)}"
+      }
+
+      expect underlined_in(actual.stderr) == shown
     }
   })
 }

@@ -103,3 +103,33 @@ pub fn blame(patterns: [Text], limit: Int) -> (Int, Int, Str)? {
 
   none
 }
+
+// Returns the bracket that opens at this offset.
+pub fn bracket_at(pattern: Str, start: Int) -> Text {
+  var end = start + 1
+  while not open_brackets(pattern[start..end]).is_empty() { end += 1 }
+  pattern[start..end]
+}
+
+// Judges a text that has only the characters a1-[], by replacing its first innermost bracket with
+// ? if that can be empty, or else with +.
+pub fn is_valid(text: Str) -> Bool {
+  close =
+    text.find(']') else return not text.has('[') and not text.has(',') and not can_be_empty(text)
+  open = text[..close].find_last('[') else return false
+  choices = text[open + 1..close].split(',').list()
+  if open + 1 == close or not choices.all(choice => is_valid_choice(choice)) { return false }
+  mark = if choices.any(choice => can_be_empty(choice)) { "?" } else { "+" }
+  is_valid("{text[..open]}{mark}{text[close + 1..]}")
+}
+
+fn can_be_empty(text: Str) -> Bool { text.bytes.all(byte => byte == '?') }
+
+fn is_valid_choice(choice: Str) -> Bool {
+  (first, some(last)) = choice.cut('-') else return true
+  if first.to_u64() is some(from) {
+    last.to_u64() is some(to) and from <= to
+  } else {
+    choice != "a-a"
+  }
+}

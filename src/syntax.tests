@@ -1,3 +1,5 @@
+import ./model
+
 // Returns the pattern with its mistake marked, and then the message.
 fn mistake_in(pattern: Str) -> Text {
   _ = parse(pattern) catch mistake {
@@ -49,4 +51,21 @@ test "brackets nest 1,000 deep" {
   choice = each("a", "1-2")
   expect mistake_in("[".repeat(1000) + choice + "]".repeat(1000)) == "no mistake"
   expect mistake_in("[".repeat(1001) + choice + "]".repeat(1001)).ends_with("more than 1,000 deep")
+}
+
+test "a name can have letters, digits, dashes, dots and underscores, and nothing else" {
+  allowed = "abcdefghijklmnopqrstuvwxyzABCDEFGHIJKLMNOPQRSTUVWXYZ0123456789-._"
+  for code in 0..128 {
+    character = Char(u8(code))
+    expect (mistake_in("a{character}b") == "no mistake") == allowed.contains("{character}")
+  }
+}
+
+test "every short text is accepted or refused as the model says" {
+  set_time_limit(120s)
+  var texts: List<Text> = [""]
+  for _ in 0..6 {
+    texts = texts.flat_map(text => "a1-[],".char_list().map(next => "{text}{next}"))
+    expect texts.filter(text => (mistake_in(text) == "no mistake") != model.is_valid(text)) == []
+  }
 }
