@@ -87,7 +87,6 @@ fn spell(node: Node, edit dials: List<Dial>, edit dials_read: Int, edit name: Te
       name.add(range.number_at(position))
     }
     :sequence(parts) => for at, part in parts {
-      invariant 0 <= dials_read <= dials.size
       invariant progress(dials, dials_read, name) == parts_spelled(parts, at, before)
 
       spell(part, edit dials, edit dials_read, edit name)

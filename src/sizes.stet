@@ -234,6 +234,8 @@ fn running_count(node: Node, room: Int, inside: Span?) -> Int {
       var product = 1
       for at, part in parts {
         invariant product == exact_product(parts, at) <= room
+
+        // The count hasn't passed the room in any earlier part.
         invariant first_over(part_beginnings(parts, at, inside), room) is none
 
         proof over_in_part(parts, at, inside, room)
@@ -246,6 +248,8 @@ fn running_count(node: Node, room: Int, inside: Span?) -> Int {
       var sum = 0
       for at, choice in choices {
         invariant sum == exact_total(choices[..at]) <= room
+
+        // The count hasn't passed the room in any earlier choice.
         invariant first_over(choice_beginnings(choices, at, span), room) is none
 
         proof over_in_choice(choices, at, span, room)

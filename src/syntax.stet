@@ -122,7 +122,7 @@ fn parse_sequence(edit input: Scanner) -> Node {
   spec start = input.offset()
   var parts = List<Node>()
   loop {
-    invariant is_in_place(input) and input.text == (old input).text
+    // The parts so far are just the text that has been read.
     invariant start <= input.offset()
       and are_parts_written(parts, parts.size, input.text, start, input.offset())
 

@@ -145,9 +145,6 @@ proof fn set_in_turn(
   require is_set_to(before, first + second)
   claim is_set_to(before, first) and is_set_to(past(before, first, head), second)
   claim past(past(before, first, head), second, tail) == past(before, first + second, head + tail)
-
-  prove every at in 0..first.size { (first + second)[at] == first[at] }
-  prove every at in 0..second.size { (first + second)[first.size + at] == second[at] }
 }
 
 proof fn spells_name(node: Node, index: Int, before: Progress) {
@@ -205,19 +202,7 @@ proof fn pair_at(heads: [List<u8>], tails: [List<u8>], index: Int) {
 
   others = heads[..heads.size - 1]
   expansion.pairs_multiply(heads, tails)
-  expansion.pairs_multiply(others, tails)
-  prove pairs(heads, tails)
-    == pairs(others, tails) + tails.map(tail => heads[heads.size - 1] + tail)
-  if index < pairs(others, tails).size {
-    pair_at(others, tails, index)
-  } else {
-    divides(index, tails.size, others.size, index - others.size * tails.size)
-  }
-}
-
-proof fn divides(number: Int, size: Int, quotient: Int, remainder: Int) {
-  require quotient >= 0, 0 <= remainder < size, number == quotient * size + remainder
-  claim number / size == quotient and number % size == remainder
+  if index < pairs(others, tails).size { pair_at(others, tails, index) }
 }
 
 // Which of the first `count` choices gives name number `index`.
@@ -291,7 +276,6 @@ proof fn starts_at_zero(node: Node, index: Int) {
     settings_of_choice(choices, choices.size, at, index)
     starts_at_zero(choices[at], inner)
     trimmed_joined([Setting { position: at, count: choices.size }], settings_at(choices[at], inner))
-    prove (at == 0) == (exact_total(choices[..at]) == 0)
   }
 }
 
@@ -334,7 +318,6 @@ proof fn advances(node: Node, index: Int) {
       trimmed_joined([dial], settings_at(choices[at], inner + 1))
     } else if at + 1 < choices.size {
       settings_of_choice(choices, choices.size, at + 1, index + 1)
-      starts_at_zero(choices[at + 1], 0)
       trimmed_joined([Setting { ..dial, position: at + 1 }], settings_at(choices[at + 1], 0))
     }
   }
@@ -358,12 +341,9 @@ proof fn parts_advance(parts: [Node], count: Int, index: Int) {
     advances(last, fast)
     advanced_joined(parts_settings_at(parts, count - 1, slow), settings_at(last, fast))
     if fast + 1 < size {
-      divides(index + 1, size, slow, fast + 1)
       starts_at_zero(last, fast + 1)
       trimmed_joined(parts_settings_at(parts, count - 1, slow), settings_at(last, fast + 1))
     } else {
-      divides(index + 1, size, slow + 1, 0)
-      starts_at_zero(last, 0)
       trimmed_joined(parts_settings_at(parts, count - 1, slow + 1), settings_at(last, 0))
     }
   }

@@ -18,8 +18,6 @@ proof fn added_first_over(cuts: [Beginning], earlier: Int, room: Int) {
 proof fn multiplied_first_over(cuts: [Beginning], earlier: Int, room: Int) {
   require earlier >= 1, room >= 0
   claim first_over(multiplied(cuts, earlier), room) == first_over(cuts, room / earlier)
-
-  prove every cut in cuts { (earlier * cut.size > room) == (cut.size > room / earlier) }
 }
 
 proof fn over_in_part(parts: [Node], at: Int, open: Span?, room: Int) {
@@ -74,8 +72,6 @@ pub proof fn blame_is_in_pattern(root: Node, text: [u8], bracket: Span?) {
   require syntax.is_whole_pattern(root, text)
   claim if bracket is some(span) and grows_at(root, span) { syntax.is_bracketed(text, span) }
   claim not has_bare_range(root)
-
-  prove syntax.is_written_in(root, text)
 
   blame_is_written(root, text, bracket else Span { start: 0, end: 0 })
 }
