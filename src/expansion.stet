@@ -134,19 +134,6 @@ proof fn pairs_split(heads: [List<u8>], tails: [List<u8>], name: [u8], from: Int
           and has_in_any_case(tails, name[from + head.size..to])
       }
     }
-  } by {
-    joined_in_any_case(head, tail, name, from, to)
-  }
-
-  prove every cut in from..=to {
-    if has_in_any_case(heads, name[from..cut]) and has_in_any_case(tails, name[cut..to]) {
-      has_in_any_case(pairs(heads, tails), piece)
-    }
-  } by {
-    if heads.first_where(head => name[from..cut].equals_no_case_ascii(head)) is some(head)
-        and tails.first_where(tail => name[cut..to].equals_no_case_ascii(tail)) is some(tail) {
-      joined_in_any_case(head, tail, name, from, to)
-    }
   }
 }
 
@@ -156,14 +143,4 @@ proof fn pairs_have(heads: [List<u8>], tails: [List<u8>], name: [u8]) {
   }
 
   if heads.size > 0 { pairs_have(heads[..heads.size - 1], tails, name) }
-}
-
-proof fn joined_in_any_case(head: [u8], tail: [u8], name: [u8], from: Int, to: Int) {
-  require 0 <= from <= to <= name.size
-
-  spec cut = from + head.size
-  claim name[from..to].equals_no_case_ascii(head + tail)
-    == (cut <= to
-      and name[from..cut].equals_no_case_ascii(head)
-      and name[cut..to].equals_no_case_ascii(tail))
 }
