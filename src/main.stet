@@ -167,6 +167,8 @@ fn print_names(wanted: Request) {
 }
 
 fn run(options: Options) {
+  claim never uses Stdout except [Console.print]
+
   // Nothing is printed until all of the input has been read, and is known to be within the limit.
   claim before Console.print(_) {
     any read_request(_) returned request { sizes.exact_total(request.patterns) <= options.limit }
@@ -228,7 +230,8 @@ fn main() -> u8 {
     not run called and any cli.read<Options>(_, _, _, _, _) returned options { given == options }
   }
 
-  claim if cli.read<Options>(_, _, _, _, _) returned _ { (result == 0) == (run returned _) }
+  claim cli.read<Options>(_, _, _, _, _) failed _
+    or (run called and (result == 0) == (run returned _))
 
   options = cli.read<Options>("hostrange") catch e { return cli.report(e) }
   run(options) catch e {

@@ -47,16 +47,6 @@ pub spec fn is_written(node: Node, text: [u8], from: Int, to: Int) -> Bool {
   }
 }
 
-pub spec fn is_bracketed(text: [u8], span: Span) -> Bool {
-  span.start < span.end <= text.size and text[span.start] == '[' and text[span.end - 1] == ']'
-}
-
-spec fn is_name(text: [u8]) -> Bool {
-  every byte in text {
-    byte.is_letter() or byte.is_digit() or byte is '-' | '.' | '_'
-  }
-}
-
 // The same, for the first `count` parts, one after another.
 spec fn are_parts_written(parts: [Node], count: Int, text: [u8], from: Int, to: Int) -> Bool {
   if not 0 < count <= parts.size { return from == to }
@@ -91,6 +81,16 @@ spec fn starts_as_range(rest: [u8]) -> Bool {
       and rest[1] == '-'
       and rest[2].is_letter()
       and rest[3] is ',' | ']')
+}
+
+pub spec fn is_bracketed(text: [u8], span: Span) -> Bool {
+  span.start < span.end <= text.size and text[span.start] == '[' and text[span.end - 1] == ']'
+}
+
+spec fn is_name(text: [u8]) -> Bool {
+  every byte in text {
+    byte.is_letter() or byte.is_digit() or byte is '-' | '.' | '_'
+  }
 }
 
 // A leading ! is skipped. What it means is up to the caller.
