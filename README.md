@@ -61,17 +61,34 @@ option or for unreadable input, and 101 if the output couldn't be written.
 
 ## What's proved, and what's tested
 
-These are proved, for the patterns as they were parsed:
-- No name that an exclusion stands for is printed, and no name is printed twice.
-- The filter drops a name for no other reason.
-- The size is exact, however large. The size check refuses a run just when that's over the limit,
-  and no name is printed unless it passes. It finds the right pattern to blame.
-- A range's first number comes out exactly as written, and the others are padded to its width. A
-  range in an exclusion matches only numbers with that padding.
+These are proved, from the arguments and the lines of standard input to the names that are printed:
+- No name is printed that you excluded, whether by `!`, by `-x` or on standard input.
+- Every other name that your patterns stand for is printed, once and in the order above, and no
+  other name is. A pattern stands for the same names when it's an exclusion.
+- A pattern that's accepted is read as the table above says. A range has the ends and the step that
+  you wrote, and its numbers are padded to the width of the first. In an exclusion, it matches only
+  numbers with that padding.
+- The size is the number of names before exclusions and repeats, however large. If it's over the
+  limit, no name is printed.
+- The error for that gives the column of the innermost bracket that's open when the count passes the
+  limit, which is always a bracket with more than one name. A whole pattern is blamed only if the
+  earlier ones used up the limit exactly.
+- If the parser refuses any pattern or exclusion, no name is printed. Once the options are read, a
+  run is refused only for that, for its size, or because standard input is a terminal or can't be
+  read. A refused run doesn't exit with 0.
 
-These are only tested, by examples and against a slow model on generated patterns:
-- Parsing, and sorting the input into patterns and exclusions.
-- That all of a pattern's names are made, with no others, and in the order above.
-- Which bracket of the pattern is blamed, and the wording of errors.
+The proofs start from what Stet's library gives for the options and for each line of input, and end
+where a name is handed to it to print. They say nothing of time or memory, or of a run that crashes
+or never ends, except that it hasn't printed an excluded or repeated name, or any name after a
+mistake or over the limit. The depth of nesting is checked at run time, and so are indexes and
+arithmetic where the compiler can't see that they're safe.
 
-test/large.sh tries a million names, and patterns that are astronomically large.
+These are only tested:
+- Which texts the parser refuses, apart from a range's own rules. It's compared with a model on
+  every text of up to six of the characters `a1-[],`, and on generated patterns.
+- An error's line number, underline and wording, the size that it shows, and its exact exit code.
+- The options' names, and the default limit.
+- Speed. test/large.sh tries a million names, and patterns that are astronomically large.
+
+The whole command is also compared with a slow model, on generated patterns, exclusions, comments
+and limits.
