@@ -51,6 +51,13 @@ test "standard input is read if the arguments are all exclusions" with scenarios
   })
 }
 
+test "a comment ends at a carriage return" with scenarios {
+  with_tool(() => {
+    expect run_command("", input: "web[1-3] # all\r!web2\r") == prints("web1 web3")
+    expect run_command("'web[1-3]' -x '# down\rweb2\r'") == prints("web1 web3")
+  })
+}
+
 test "an exclusion ignores case, and doesn't ignore padding" with scenarios {
   with_tool(() => {
     expect run_command("'[web,DB][1-3]' '!WEB1' '!db1' '![Web,db]2'") == prints("web3 DB3")
