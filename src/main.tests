@@ -166,14 +166,31 @@ test "the output matches the model's" (wanted: [List<Piece>], unwanted: [List<Pi
 // The ways to give an exclusion.
 type Route = bang_argument | short_option | long_option | option_with_bang | among_patterns
 
-// What stands between two words. Each comment has words that would change the output.
-table Gap     | text: Str {
-  space       | " "
-  tab         | "\t"
-  blank_line  | "\n\n"
-  windows     | "\r\n"
-  comment     | " # !h[,0-2,a] extra\n"
-  own_comment | "\n#extra [ !h\r\n"
+table LineEnd     | text: Str {
+  line_feed       | "\n"
+  windows         | "\r\n"
+  carriage_return | "\r"
+}
+
+// What stands between two words.
+type Gap =
+  | space
+  | tab
+  | new_line(LineEnd)
+  | blank_line(LineEnd)
+  | comment(LineEnd)
+  | own_comment(LineEnd, LineEnd)
+
+// Each comment has words that would change the output.
+fn Gap.text(self) -> Text {
+  match self {
+    :space => " "
+    :tab => "\t"
+    :new_line(end) => end.text
+    :blank_line(end) => end.text.repeat(2)
+    :comment(end) => " # !h[,0-2,a] extra{end.text}"
+    :own_comment(before, after) => "{before.text}#extra [ !h{after.text}"
+  }
 }
 
 data Written { pieces: List<Piece>, gap: Gap, route: Route }
@@ -190,7 +207,7 @@ test "an exclusion counts however it's given, and a comment never does" (
 
   var arguments = "", listed = "", input = ""
   for at, exclusion in exclusions {
-    gap = unwanted[at].gap.text
+    gap = unwanted[at].gap.text()
     match unwanted[at].route {
       :bang_argument => arguments.add(" '{gap}!{exclusion}'")
       :short_option => arguments.add(" -x '{exclusion}{gap}'")
@@ -200,7 +217,7 @@ test "an exclusion counts however it's given, and a comment never does" (
     }
   }
 
-  for at, pattern in patterns { listed.add("{pattern}{wanted.get(at)?.gap.text else " "}") }
+  for at, pattern in patterns { listed.add("{pattern}{wanted.get(at)?.gap.text() else " "}") }
   if has_piped_patterns { input = listed } else { arguments.add(" '{listed}'") }
 
   with_tool(() => {

@@ -1,6 +1,7 @@
 // Splits an argument, or a line of standard input, into words.
 
-// The words of a text. A comment runs from a word that starts with # to the end of its line.
+// The words of a text. A comment runs from a word that starts with # to the next line feed or
+// carriage return.
 pub spec fn words_in(text: [u8]) -> [List<u8>] { words_of_lines(lines_in(text)) }
 
 // A byte order mark at the start isn't part of the first line.
@@ -15,7 +16,11 @@ spec fn lines_in(text: [u8]) -> [List<u8>] {
 }
 
 spec fn words_of_lines(lines: [List<u8>]) -> [List<u8>] {
-  lines.flat_map(line => before_comment(line.word_list()))
+  lines.flat_map(line => words_of_parts(line.parts('\r')))
+}
+
+spec fn words_of_parts(parts: [List<u8>]) -> [List<u8>] {
+  parts.flat_map(part => before_comment(part.word_list()))
 }
 
 spec fn before_comment(words: [List<u8>]) -> [List<u8>] {
