@@ -31,6 +31,7 @@
 - A run that's left with no names succeeds, and so does an exclusion that matches nothing.
 - An argument that's empty, or only a comment, is a list of no patterns, so standard input isn't
   read. That doesn't go for `-x`.
-- A comment ends at a line feed. A carriage return by itself is only a space, and doesn't end it.
+- A comment ends at a line feed or a carriage return. Only line feeds count for an error's line
+  number, as in grep.
 - With no pattern and a terminal for standard input, the command asks for one and exits with 2.
 - Only the first mistake is reported. A size of more than 30 digits is shown rounded down.

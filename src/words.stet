@@ -52,15 +52,27 @@ pub fn outside_comments(text: Str) -> List<Str> {
   for at, line in text.lines() {
     invariant words == words_of_lines(lines_in(text)[..at])
 
-    spec earlier = words
-    for word in line.words() {
-      invariant words + before_comment(_rest.remaining())
-        == earlier + before_comment(line.bytes.word_list())
+    for part in line.split('\r') {
+      invariant words + words_of_parts(_rest.remaining())
+        == words_of_lines(lines_in(text)[..at + 1])
 
-      if word.starts_with("#") { break }
-      words.push(word)
+      add_until_comment(part, edit words)
     }
   }
 
   words
+}
+
+fn add_until_comment(part: Str, edit words: List<Str>) {
+  from part
+
+  claim words == old words + before_comment(part.bytes.word_list())
+
+  for word in part.words() {
+    invariant words + before_comment(_rest.remaining())
+      == old words + before_comment(part.bytes.word_list())
+
+    if word.starts_with("#") { break }
+    words.push(word)
+  }
 }
