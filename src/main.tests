@@ -100,6 +100,17 @@ test "a pattern that's over the limit prints no names, and shows its bracket" wi
   })
 }
 
+test "the column is counted along the line, and not along the pattern" with scenarios {
+  with_tool(() => {
+    expect run_command("-l 9", input: "a[1-2] b[1-20]\n") == refuses(1, [
+      "line 1, column 9: this bracket pushes the size over the limit of 9",
+      "  b[1-20]",
+      "   ^^^^^^",
+      "The full size is 22 names, before exclusions. --limit sets the limit.",
+    ])
+  })
+}
+
 test "a long pattern and an astronomical size are shortened" with scenarios {
   with_tool(() => {
     expect run_command("'{"x".repeat(50)}[1-{"9".repeat(100)}]{"y".repeat(50)}'") == refuses(1, [
