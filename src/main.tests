@@ -275,6 +275,44 @@ test "the limit and the blame match the model's" (drawn: [List<Piece>], pick: u1
   })
 }
 
+// A word that's refused at a limit of 9, and how far into it the error points.
+table Fault   | word: Str     | offset: Int {
+  too_large   | "h[1-2][1-9]" | 6
+  backward    | "h[2-1]"      | 2
+  unclosed    | "!h[1-2]h["   | 8
+  stray_comma | "h,"          | 1
+}
+
+test "an error's line and column lead to its place in the input" (
+  earlier: [(Gap, Bool)],
+  fault: Fault,
+) with scenarios {
+  // The exclusion and the comments have text that's also in the faulty word.
+  var before = ""
+  for (gap, has_word) in earlier {
+    before.add("{if has_word { "!h[1-2][1-9]" } else { "" }}{gap.text()}")
+  }
+
+  line = before.count("\n") + 1
+  line_start = (before.find_last('\n') else -1) + 1
+  column = before.size - line_start + fault.offset + 1
+  text = before + fault.word
+  with_tool(() => {
+    expect run_command("-l 9", text).stderr.starts_with("hostrange: line {line}, column {column}: ")
+    expect run_command("-l 9 '{text}'").stderr.starts_with("hostrange: column {column}: ")
+    if fault is not :too_large {
+      expect run_command("h -x '{text}'").stderr.starts_with("hostrange: column {column}: ")
+    }
+  })
+}
+
+test "the column of a pattern that has no room is where that pattern starts" with scenarios {
+  with_tool(() => {
+    expect run_command("-l 2", input: "web1 web  web").stderr
+      .starts_with("hostrange: line 1, column 11: this pattern")
+  })
+}
+
 test "damaged input gets names or an error, and never both" (damage: [(u8, u8?)]) with scenarios {
   var input = copy "a[01-12/2,b[c,],7].d-e !a[03-09].d-e # f\ng".bytes
   for (position, new_byte) in damage.first_items(4) {
