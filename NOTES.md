@@ -33,5 +33,7 @@
   read. That doesn't go for `-x`.
 - A comment ends at a line feed or a carriage return. Only line feeds count for an error's line
   number, as in grep.
+- An error's column is counted in bytes from the start of the line or the argument. Only standard
+  input has line numbers.
 - With no pattern and a terminal for standard input, the command asks for one and exits with 2.
 - Only the first mistake is reported. A size of more than 30 digits is shown rounded down.

@@ -125,7 +125,7 @@ test "a long pattern and an astronomical size are shortened" with scenarios {
 test "a mistake in a later pattern prints no names" with scenarios {
   with_tool(() => {
     expect run_command("", input: "a\nb c[9-1]\n")
-      == refuses(2, ["line 2, column 3: this range ends before it starts", "  c[9-1]", "    ^^^"])
+      == refuses(2, ["line 2, column 5: this range ends before it starts", "  c[9-1]", "    ^^^"])
   })
 }
 

@@ -5,7 +5,11 @@ import ./sizes { Limit, TooLarge }
 import ./syntax { Mistake, Span }
 
 // A pattern as the user wrote it. It has a line number if it came from standard input.
-pub data Source { text: Text, line: Int? = none }
+pub data Source {
+  text: Text,
+  line: Int? = none,
+  offset: Size,  // How many bytes of its line come before it.
+}
 
 const context_width = 30  // How much of a long pattern is shown on each side of the underline.
 const underline_width = 40
@@ -24,9 +28,9 @@ pub spec fn points_to(message: [u8], source: Source, bracket: Span?) -> Bool {
   }
 
   column = if bracket is some(span) {
-    signed_decimal(span.start + 1) + ": this bracket".bytes
+    signed_decimal(source.offset + span.start + 1) + ": this bracket".bytes
   } else {
-    "1: this pattern".bytes
+    signed_decimal(source.offset + 1) + ": this pattern".bytes
   }
 
   message.starts_with(line + "column ".bytes + column)
@@ -50,7 +54,7 @@ fn amount(count: Nat) -> Text {
 
 // A byte is a column here, since the parser stops at the first character that isn't ASCII.
 fn place(source: Source, span: Span) -> Text {
-  column = "column {span.start + 1}"
+  column = "column {source.offset + span.start + 1}"
   if source.line is some(line) { "line {line}, {column}" } else { column }
 }
 

@@ -64,11 +64,16 @@ pub fn Request.add(edit self, text: Str, line: Int? = none) {
       and @exclusion_words == old @exclusion_words + exclusions_in(text)
   }
 
-  for word in words.outside_comments(text) {
-    source = Source { text: word, line }
-    if word.starts_with("!") {
+  for at, word in words.outside_comments(text) {
+    invariant @pattern_words()
+      == (old self).pattern_words() + words_in(text)[..at].filter(done => not done.starts_with("!"))
+    invariant @exclusion_words
+      == old @exclusion_words + words_in(text)[..at].filter(done => done.starts_with("!"))
+
+    source = Source { text: word.text, line, offset: word.offset }
+    if word.text.starts_with("!") {
       @exclusions.push(parse(source))
-      @exclusion_words = proof_only(@exclusion_words + [word.bytes])
+      @exclusion_words = proof_only(@exclusion_words + [word.text.bytes])
     } else {
       @patterns.push(parse(source))
       @sources.push(source)
@@ -84,8 +89,8 @@ pub fn Request.exclude(edit self, text: Str) {
   claim if succeeds { @exclusion_words == old @exclusion_words + words_in(text) }
 
   for word in words.outside_comments(text) {
-    @exclusions.push(parse(Source { text: word }))
-    @exclusion_words = proof_only(@exclusion_words + [word.bytes])
+    @exclusions.push(parse(Source { text: word.text, offset: word.offset }))
+    @exclusion_words = proof_only(@exclusion_words + [word.text.bytes])
   }
 }
 

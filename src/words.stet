@@ -45,34 +45,46 @@ pub spec fn exclusions_in_all(texts: [List<u8>]) -> [List<u8>] {
   texts.flat_map(text => exclusions_in(text))
 }
 
-pub fn outside_comments(text: Str) -> List<Str> {
-  claim result == words_in(text)
+pub data Word {
+  text: Str,
+  offset: Size,  // How many bytes of its line come before it.
+}
 
-  var words = List<Str>()
+pub spec fn texts_of(words: [Word]) -> [List<u8>] { words.map(word => word.text.bytes) }
+
+pub fn outside_comments(text: Str) -> List<Word> {
+  claim texts_of(result) == words_in(text)
+
+  var words = List<Word>()
   for at, line in text.lines() {
-    invariant words == words_of_lines(lines_in(text)[..at])
+    invariant texts_of(words) == words_of_lines(lines_in(text)[..at])
 
+    var offset = 0
     for part in line.split('\r') {
-      invariant words + words_of_parts(_rest.remaining())
+      invariant texts_of(words) + words_of_parts(_rest.remaining())
         == words_of_lines(lines_in(text)[..at + 1])
 
-      add_until_comment(part, edit words)
+      add_until_comment(part, offset, edit words)
+      offset += part.size + 1
     }
   }
 
   words
 }
 
-fn add_until_comment(part: Str, edit words: List<Str>) {
+fn add_until_comment(part: Str, part_offset: Size, edit words: List<Word>) {
   from part
 
-  claim words == old words + before_comment(part.bytes.word_list())
+  claim texts_of(words) == texts_of(old words) + before_comment(part.bytes.word_list())
 
+  var at = 0
   for word in part.words() {
-    invariant words + before_comment(_rest.remaining())
-      == old words + before_comment(part.bytes.word_list())
+    invariant texts_of(words) + before_comment(_rest.remaining())
+      == texts_of(old words) + before_comment(part.bytes.word_list())
 
     if word.starts_with("#") { break }
-    words.push(word)
+    gap = part.bytes[at..].find_bytes(word) else panic("the word comes after the last one")
+    words.push(Word { text: word, offset: part_offset + at + gap })
+    at += gap + word.size
   }
 }
