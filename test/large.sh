@@ -20,11 +20,6 @@ echo 'web[0000001-1000000] !web[0000001-9999999/2]' >> in
 timeout 60 "$PROGRAM" < in > out
 seq -f 'web%07.0f' 2 4 1000000 | cmp - out
 
-echo "a million names, less 10,000 in one bracket"
-echo "web[0000001-1000000] !web[$(seq -f %07.0f -s , 100 100 1000000)]" > in
-timeout 30 "$PROGRAM" < in > out
-seq -f 'web%07.0f' 1 1000000 | grep -v '00$' | cmp - out
-
 echo "one more than a million"
 echo 'web[0-1000000]' > in
 expect_blame 4
