@@ -34,8 +34,8 @@ again isn't printed again. `web007` and `web7` are different machines, while `WE
 the same one.
 
 An exclusion, written `!PATTERN` or `-x PATTERN`, applies to every pattern in the run, wherever it
-stands. It's never expanded, so it can be of any size. To exclude the hosts in a file, pass
-`-x "$(cat down.txt)"`.
+stands. It can be of any size, and doesn't count toward the limit. To exclude the hosts in a file,
+pass `-x "$(cat down.txt)"`.
 
 ## The limit
 
@@ -54,7 +54,8 @@ innermost one that's open when the count passes the limit. If the earlier patter
 limit exactly, the whole of the next pattern is shown.
 
 Printed names are remembered, at about 60 bytes for a short one, so a very high limit needs memory
-to match.
+to match. Exclusions are expanded too where that's quicker, in up to about 200 MB. The rest are
+tried against each name, so thousands of very large ones make a large run slow.
 
 The exit code is 0 for success, 1 for a size over the limit, 2 for a mistake in a pattern or an
 option or for unreadable input, and 101 if the output couldn't be written.
@@ -89,6 +90,7 @@ These are only tested:
 - An error's line number, underline and wording, the size that it shows, and its exact exit code.
 - The options' names, and the default limit.
 - Speed. test/large.sh tries a million names, and patterns that are astronomically large.
+  test/exclusions.sh tries long lists of exclusions.
 
 The whole command is also compared with a slow model, on generated patterns, exclusions, comments
 and limits.

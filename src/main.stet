@@ -143,7 +143,7 @@ fn print_names(wanted: Request) {
   }
 
   spec var made = List<List<u8>>()
-  var sieve = Sieve(wanted.exclusions)
+  var sieve = Sieve(wanted.exclusions, wanted.name_count())
   for at, pattern in wanted.patterns {
     invariant made == all_names(wanted.patterns[..at])
     invariant sieve.has_seen(made, wanted.exclusions)

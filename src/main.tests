@@ -155,19 +155,10 @@ test "a reader that goes away ends the tool with 141" with scenarios {
   })
 }
 
-// The model expands everything, so this keeps to three patterns of a few hundred names.
-fn patterns_from(drawn: [List<Piece>]) -> List<Text> {
-  drawn.first_items(3).map(pieces => {
-    var count = min(pieces.size, 16)
-    while pieces[..count].count(piece => piece.text.has('-')) > 3 { count -= 1 }
-    model.pattern_from(pieces[..count])
-  })
-}
-
 test "the output matches the model's" (wanted: [List<Piece>], unwanted: [List<Piece>])
     with scenarios {
-  patterns = patterns_from(wanted)
-  exclusions = patterns_from(unwanted)
+  patterns = model.patterns_from(wanted)
+  exclusions = model.patterns_from(unwanted)
   input = (patterns + exclusions.map(exclusion => "!{exclusion}")).join("\n")
   with_tool(() => {
     expect run_command("", input) == CommandResult { stdout: model.output(patterns, exclusions) }
@@ -212,8 +203,8 @@ test "an exclusion counts however it's given, and a comment never does" (
   has_piped_patterns: Bool,
 ) with scenarios {
   // The last pattern has every name of the exclusions, so that losing any of them would show.
-  exclusions = patterns_from(unwanted.map(written => written.pieces))
-  patterns = patterns_from(wanted.map(written => written.pieces))
+  exclusions = model.patterns_from(unwanted.map(written => written.pieces))
+  patterns = model.patterns_from(wanted.map(written => written.pieces))
     + ["[kept,{(exclusions + ["h"]).join(",")}]"]
 
   var arguments = "", listed = "", input = ""
@@ -238,7 +229,7 @@ test "an exclusion counts however it's given, and a comment never does" (
 }
 
 test "a pattern excludes all of its own names" (pieces: List<Piece>) with scenarios {
-  pattern = patterns_from([pieces])[0]
+  pattern = model.patterns_from([pieces])[0]
   with_tool(() => { expect run_command("'{pattern}' '!{pattern}'") == prints("") })
 }
 
@@ -249,7 +240,7 @@ fn underlined_in(error: Str) -> Text {
 }
 
 test "the limit and the blame match the model's" (drawn: [List<Piece>], pick: u16) with scenarios {
-  patterns = patterns_from(drawn)
+  patterns = model.patterns_from(drawn)
   size = patterns.sum(pattern => model.expanded(pattern).size)
   limit = 1 + Int(pick) % (size + 1)
   with_tool(() => {

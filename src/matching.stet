@@ -130,8 +130,3 @@ proof fn dead_end(parts: [Node], few: Int, count: Int, name: [u8], from: Int, to
     }
   }
 }
-
-pub proof fn text_stands_for_itself(pattern: Node, text: Str, name: Str) {
-  require pattern is :sequence([:text(only)]) and only == text
-  claim stands_for(pattern, name.lower_ascii().bytes) == (name.lower_ascii() == text.lower_ascii())
-}

@@ -28,6 +28,15 @@ pub fn pattern_from(pieces: [Piece]) -> Text {
   closed(pattern).replace("[]", "[,]")
 }
 
+// The model expands everything, so this keeps to three patterns of a few hundred names.
+pub fn patterns_from(drawn: [List<Piece>]) -> List<Text> {
+  drawn.first_items(3).map(pieces => {
+    var count = min(pieces.size, 16)
+    while pieces[..count].count(piece => piece.text.has('-')) > 3 { count -= 1 }
+    pattern_from(pieces[..count])
+  })
+}
+
 fn open_brackets(text: Str) -> List<Int> {
   var open = List<Int>()
   for at, byte in text.bytes {

@@ -27,7 +27,7 @@ pub spec fn Odometer.remaining(self) -> [List<u8>] {
   names_of(@pattern)[@made.value..]
 }
 
-// The pattern has to be within a limit, so that each of its ranges can be counted in a u64.
+// The pattern's size has to have been checked, so that each of its ranges can be counted in a u64.
 pub fn Odometer.new(pattern: Node) -> Odometer {
   claim result.remaining() == names_of(pattern)
 
@@ -81,7 +81,7 @@ fn spell(node: Node, edit dials: List<Dial>, edit dials_read: Int, edit name: Te
     :text(text) => name.add(text)
     :range(range) => {
       position = read_dial(edit dials, edit dials_read, () => {
-        range.count().to_u64() else panic("the pattern is within a limit")
+        range.count().to_u64() else panic("the pattern's size has been checked")
       })
 
       name.add(range.number_at(position))

@@ -107,6 +107,8 @@ pub fn Range.count(self) -> Nat {
   steps.quotient.add(Nat.from_u64(1))
 }
 
+pub fn Range.most_digits(self) -> Size { padded(@last, @width).size }
+
 // Returns the number that's `index` steps after the first, with its padding.
 pub fn Range.number_at(self, index: u64) -> Text {
   claim result == @exact_number(index)

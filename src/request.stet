@@ -119,6 +119,11 @@ pub fn Request.check_size(self, limit: Limit) {
   }
 }
 
+// Call this only after `check_size` has passed.
+pub fn Request.name_count(self) -> Int {
+  Int(sizes.sum_of_sizes(@patterns).to_u64() else panic("the size is within a limit"))
+}
+
 fn parse(source: Source) -> Node {
   claim fails == is_mistaken(source.text)
   claim if succeeds { reads_as(source.text, result) }

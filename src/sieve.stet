@@ -1,11 +1,13 @@
 // Decides which names are printed. As in DNS, names that differ only in case are the same machine.
 import ./expansion { all_names, has_in_any_case, names_of }
+import ./listing
 import ./matching
+import ./odometer { Odometer }
 import ./syntax { Node }
 
 pub type Sieve {
-  // The names that have been admitted, in lower case. The exclusions that have no bracket start out
-  // here too, so that a long list of them costs one lookup for each name.
+  // The names that have been admitted, in lower case. The names of the smaller exclusions start
+  // out here too, so that a long list of them costs one lookup for each name.
   spent: Set<Text> = Set(),
   exclusions: List<Node> = [],
 }
@@ -35,28 +37,53 @@ pub spec fn Sieve.has_seen(self, names: [List<u8>], exclusions: [Node]) -> Bool 
   }
 }
 
-pub fn Sieve.new(exclusions: [Node]) -> Sieve {
+// `name_count` is how many names it will be given, and only affects its speed.
+pub fn Sieve.new(exclusions: [Node], name_count: Int) -> Sieve {
   claim every name: Text { result.blocks(name) == is_excluded(name, exclusions) }
 
+  to_list = listing.choose(exclusions, name_count)
   var sieve = Sieve {}
   for at, exclusion in exclusions {
     invariant every name: Text { sieve.blocks(name) == is_excluded(name, exclusions[..at]) }
 
-    if exclusion is :sequence([:text(text)]) {
-      prove every name: Text {
-        matching.stands_for(exclusion, name.lower_ascii().bytes)
-          == (name.lower_ascii() == text.lower_ascii())
-      } by {
-        matching.text_stands_for_itself(exclusion, text, name)
-      }
-
-      sieve.spent.put(text.lower_ascii())
+    if to_list.has(at) {
+      add_names(exclusion, edit sieve.spent)
     } else {
       sieve.exclusions.push(exclusion)
     }
   }
 
   sieve
+}
+
+fn add_names(exclusion: Node, edit spent: Set<Text>) {
+  claim every name: Text {
+    spent.has(name.lower_ascii())
+      == ((old spent).has(name.lower_ascii()) or matching.stands_for(exclusion, name.lower_ascii()))
+  }
+
+  spec var made = List<List<u8>>()
+  for listed in Odometer(exclusion) {
+    invariant made + _rest.remaining() == names_of(exclusion)
+    invariant every name: Text {
+      spent.has(name.lower_ascii())
+        == ((old spent).has(name.lower_ascii()) or has_in_any_case(made, name.lower_ascii()))
+    }
+
+    prove every name: Text {
+      name.lower_ascii().equals_no_case_ascii(listed)
+        == (name.lower_ascii() == listed.lower_ascii())
+    }
+
+    spent.put(listed.lower_ascii())
+    spec made += [listed.bytes]
+  }
+
+  prove every name: Text {
+    matching.stands_for(exclusion, name.lower_ascii()) == has_in_any_case(made, name.lower_ascii())
+  } by {
+    expansion.matches_its_names(exclusion, name.lower_ascii())
+  }
 }
 
 // Returns true the first time that it's given a name, unless that name is excluded.

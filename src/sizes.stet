@@ -156,7 +156,7 @@ fn product_of_sizes(parts: [Node]) -> Nat {
   product
 }
 
-fn sum_of_sizes(choices: [Node]) -> Nat {
+pub fn sum_of_sizes(choices: [Node]) -> Nat {
   claim result.value() == exact_total(choices)
 
   var sum = Nat.zero()
@@ -207,6 +207,11 @@ fn culprit(pattern: Node, room: Int) -> Span? {
 
   _ = running_count(pattern, room, inside: none) catch over { return over.bracket }
   panic("the pattern is known not to fit")
+}
+
+// Returns the node's size, or none as soon as the count passes `most`.
+pub fn size_up_to(node: Node, most: Size) -> Int? {
+  running_count(node, most, inside: none) catch _ { none }
 }
 
 data OutOfRoom { bracket: Span? }
