@@ -6,6 +6,16 @@
 - Is the limit for each pattern, or for the whole run? We count all of a run's patterns together.
 - Are `WEB1` and `web1` one machine? We assume so, as DNS does, since printing an excluded machine
   is the worse mistake.
+- Should exclusions on standard input count when the patterns are arguments? Today
+  `echo '!web2' | hostrange 'web[1-3]'` prints web2, with no warning. Reading it always would hang a
+  script that leaves its input open, or eat the input of a `while read` loop. An option that names a
+  file of exclusions would be the safe way to offer this.
+- Should a choice that only resembles a range be refused? Today `[web2-web4]`, `[a1-a3]` and
+  `[0a-0f]` are each one name, as `[us-east]` has to be. So `web[1-5] ![web2-web4]` excludes
+  nothing, with no warning. Refusing them would also refuse a real name such as `[sw1-sw2]`.
+- Should a name be checked as a hostname? Today `!web1` doesn't exclude `web1.`, and `hostrange -`
+  prints the name `-` and doesn't read standard input. We could ignore a final dot, and refuse a
+  name that starts with a dash.
 
 ## Rules that must always hold
 1. A name that I excluded is never printed.

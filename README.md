@@ -14,8 +14,9 @@ Build it with `stet release -o out/hostrange`, and run it as
     hostrange [--limit N] [--exclude PATTERN]... [PATTERN...]
 
 Put patterns in single quotes, to keep the shell away from `[` and `!`. If the arguments are only
-exclusions, or there are none, patterns are read from standard input. Either way, whitespace
-separates them, and a word that starts with `#` begins a comment.
+exclusions, or there are none, patterns are read from standard input. Otherwise it isn't read at
+all, even for exclusions. Either way, whitespace separates patterns, and a word that starts with `#`
+begins a comment.
 
 ## Patterns
 
@@ -29,13 +30,16 @@ separates them, and a word that starts with `#` begins a comment.
 | `db[,-old]` | db db-old | a choice may be empty |
 | `n[1-5] !n[2-4]` | n1 n5 | an exclusion |
 
+Only numbers make a range. `[web2-web4]` is the one name `web2-web4`, so write `web[2-4]`.
+
 Names come in the order written, with the rightmost bracket changing fastest. One that comes up
 again isn't printed again. `web007` and `web7` are different machines, while `WEB7` and `web7` are
 the same one.
 
 An exclusion, written `!PATTERN` or `-x PATTERN`, applies to every pattern in the run, wherever it
 stands. It can be of any size, and doesn't count toward the limit. To exclude the hosts in a file,
-pass `-x "$(cat down.txt)"`.
+pass `-x "$(cat down.txt)"`. If that's too long for an argument (128 KB on Linux), put the patterns
+and the exclusions on standard input, with `!` before each exclusion.
 
 ## The limit
 
@@ -63,7 +67,8 @@ option or for unreadable input, and 101 if the output couldn't be written.
 ## What's proved, and what's tested
 
 These are proved, from the arguments and the lines of standard input to the names that are printed:
-- No name is printed that you excluded, whether by `!`, by `-x` or on standard input.
+- No name is printed that you excluded, by `!` or by `-x`. An exclusion on standard input counts
+  only if the patterns come from there too.
 - Every other name that your patterns stand for is printed, once and in the order above, and no
   other name is. A pattern stands for the same names when it's an exclusion.
 - A pattern that's accepted is read as the table above says. A range has the ends and the step that
@@ -71,9 +76,10 @@ These are proved, from the arguments and the lines of standard input to the name
   numbers with that padding.
 - The size is the number of names before exclusions and repeats, however large. If it's over the
   limit, no name is printed.
-- The error for that gives the column of the innermost bracket that's open when the count passes the
-  limit, which is always a bracket with more than one name. A whole pattern is blamed only if the
-  earlier ones used up the limit exactly.
+- The error for that blames the innermost bracket that's open when the count passes the limit, which
+  is always a bracket with more than one name. A whole pattern is blamed only if the earlier ones
+  used up the limit exactly. The column is the bracket's place in its pattern, plus the pattern's
+  place in its line. Finding the pattern's place is only tested.
 - If the parser refuses any pattern or exclusion, no name is printed. Once the options are read, a
   run is refused only for that, for its size, or because standard input is a terminal or can't be
   read. A refused run doesn't exit with 0.
@@ -89,8 +95,8 @@ These are only tested:
   every text of up to six of the characters `a1-[],`, and on generated patterns.
 - An error's line number, underline and wording, the size that it shows, and its exact exit code.
 - The options' names, and the default limit.
-- Speed. test/large.sh tries a million names, and patterns that are astronomically large.
-  test/exclusions.sh tries long lists of exclusions.
+- Speed, and which exclusions are expanded. test/large.sh tries a million names, and patterns that
+  are astronomically large. test/exclusions.sh tries long lists of exclusions.
 
 The whole command is also compared with a slow model, on generated patterns, exclusions, comments
 and limits.
