@@ -80,13 +80,7 @@ proof fn spans_its_names(node: Node, name: [u8], from: Int, to: Int) {
 
   match node {
     :text(_) => {}
-    :range(range) => {
-      ranges.includes_its_numbers(range, name[from..to])
-      prove every index in 0..range.exact_count() {
-        name[from..to].equals_no_case_ascii(range.exact_number(index))
-          == (name[from..to] == range.exact_number(index))
-      }
-    }
+    :range(range) => ranges.includes_its_numbers(range, name[from..to])
     :sequence(parts) => parts_span_their_names(parts, parts.size, name, from, to)
     :bracket(_, choices) => {
       prove every choice in choices {

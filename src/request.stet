@@ -112,8 +112,6 @@ pub fn Request.check_size(self, limit: Limit) {
   sizes.check(@patterns, limit) catch excess {
     source = @sources[excess.pattern]
     spec root = @patterns[excess.pattern]
-    prove reads_as(@pattern_words()[excess.pattern], root)
-    prove syntax.is_whole_pattern(root, source.text)
     proof sizes.blame_is_in_pattern(root, source.text, excess.bracket)
     fail Refusal.too_large(messages.too_large(source, excess, limit))
   }

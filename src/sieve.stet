@@ -44,6 +44,7 @@ pub fn Sieve.new(exclusions: [Node], name_count: Int) -> Sieve {
   to_list = listing.choose(exclusions, name_count)
   var sieve = Sieve {}
   for at, exclusion in exclusions {
+    // An exclusion blocks the same names whichever way it's kept.
     invariant every name: Text { sieve.blocks(name) == is_excluded(name, exclusions[..at]) }
 
     if to_list.has(at) {

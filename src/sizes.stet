@@ -128,7 +128,6 @@ pub fn check(patterns: [Node], limit: Limit) {
   }
 
   overflow = first_overflow(patterns, limit) else return
-  proof added_first_over(beginnings(patterns[overflow.at], none), limit - overflow.room, limit)
   fail TooLarge {
     total: sum_of_sizes(patterns),
     pattern: overflow.at,
