@@ -82,6 +82,28 @@ test "a mistake in an exclusion prints no names" with scenarios {
   })
 }
 
+test "a range that's written with whole names is a mistake" with scenarios {
+  with_tool(() => {
+    expect run_command("'web[1-5]' '![web2-web4]'") == refuses(2, [
+      "column 3: a range is two numbers and an optional step, as in 1-9 or 01-20/2",
+      "  ![web2-web4]",
+      "    ^^^^^^^^^",
+    ])
+
+    choice = each("DC1-web2-dc1-web10", "10.0.0.1-10.0.0.9", "dc1-web2-dc1-web4")
+    refused = run_command("'[db,{choice}].east'")
+    expect refused.exit_code == 2 and refused.stdout == "" and refused.stderr.contains("range")
+    expect underlined_in(refused.stderr) == choice
+  })
+}
+
+test "other names with a dash in them stay names" with scenarios {
+  with_tool(() => {
+    expect run_command("'[rack01-03,sw1-fw2,sw1[-]sw2]' web2-web4 'db[,-old]'")
+      == prints("rack01-03 sw1-fw2 sw1-sw2 web2-web4 db db-old")
+  })
+}
+
 test "a pattern that's over the limit prints no names, and shows its bracket" with scenarios {
   with_tool(() => {
     expect run_command("-l 4 'a[1-2][x,y]'") == prints("a1x a1y a2x a2y")
