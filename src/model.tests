@@ -134,11 +134,32 @@ pub fn is_valid(text: Str) -> Bool {
 
 fn can_be_empty(text: Str) -> Bool { text.bytes.all(byte => byte == '?') }
 
-fn is_valid_choice(choice: Str) -> Bool {
+pub fn is_valid_choice(choice: Str) -> Bool {
   (first, some(last)) = choice.cut('-') else return true
   if first.to_u64() is some(from) {
     last.to_u64() is some(to) and from <= to
   } else {
-    choice != "a-a"
+    is_letter_range =
+      choice.size == 3 and first.size == 1 and choice.bytes.count(c => c.is_letter()) == 2
+    has_bracket = choice.has('?') or choice.has('+')
+    not is_letter_range and (has_bracket or not has_whole_names(choice))
   }
+}
+
+// Tries every dash, to see if the choice is like web2-web4.
+fn has_whole_names(choice: Str) -> Bool {
+  for at, byte in choice.bytes {
+    if byte == '-' and stem(choice[..at]) is some(left) and stem(choice[at + 1..]) == left {
+      return true
+    }
+  }
+
+  false
+}
+
+// Returns the name in lower case without its final digits, or none if it doesn't end in one.
+fn stem(name: Str) -> Text? {
+  var end = name.size
+  while end > 0 and name[end - 1].is_digit() { end -= 1 }
+  if end < name.size { name[..end].lower_ascii() } else { none }
 }

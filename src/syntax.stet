@@ -71,7 +71,8 @@ spec fn are_choices_written(choices: [Node], count: Int, text: [u8], from: Int, 
   }
 }
 
-// A choice has to be a range if it starts with digits and then - or .., or is like a-f.
+// A choice has to be a range if it starts with digits and then - or .., or is like a-f or
+// web2-web4.
 spec fn starts_as_range(rest: [u8]) -> Bool {
   digit_count = rest.find_where(byte => not byte.is_digit()) else rest.size
   (digit_count > 0
@@ -81,6 +82,24 @@ spec fn starts_as_range(rest: [u8]) -> Bool {
       and rest[1] == '-'
       and rest[2].is_letter()
       and rest[3] is ',' | ']')
+    or any end in 0..rest.size {
+      rest[end] is ',' | ']' and is_name(rest[..end]) and is_between_names(rest[..end])
+    }
+}
+
+// Whether a dash splits the choice into two names that differ only in their final numbers.
+spec fn is_between_names(choice: [u8]) -> Bool {
+  any dash in 0..choice.size {
+    choice[dash] == '-' and are_numbered_alike(choice[..dash], choice[dash + 1..])
+  }
+}
+
+spec fn are_numbered_alike(first: [u8], last: [u8]) -> Bool {
+  first_stem = first.trim_end_chars(digits)
+  last_stem = last.trim_end_chars(digits)
+  first_stem.size < first.size
+    and last_stem.size < last.size
+    and first_stem.equals_no_case_ascii(last_stem)
 }
 
 pub spec fn is_bracketed(text: [u8], span: Span) -> Bool {

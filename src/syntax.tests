@@ -69,3 +69,39 @@ test "every short text is accepted or refused as the model says" {
     expect texts.filter(text => (mistake_in(text) == "no mistake") != model.is_valid(text)) == []
   }
 }
+
+test "every short choice is accepted or refused as the model says" {
+  set_time_limit(120s)
+  var choices: List<Text> = [""]
+  for _ in 0..9 {
+    choices = choices.flat_map(choice => "a1-".char_list().map(next => "{choice}{next}"))
+    expect choices.filter(choice => {
+      (mistake_in("h[{choice}]") == "no mistake") != model.is_valid_choice(choice)
+    }) == []
+  }
+}
+
+table StemPiece | text: Str {
+  letter        | "w"
+  digit         | "1"
+  dash          | "-"
+  dot           | "."
+  underscore    | "_"
+}
+
+test "two names that differ only in their final numbers are never one name" (
+  pieces: [StemPiece],
+  first: u16,
+  last: u16,
+) {
+  stem = "h" + pieces.map(piece => piece.text).join("")
+  from = "{stem}{first}"
+  to = "{stem.upper_ascii()}{last.zero_pad(3)}"
+  (before, after) = each(("[", "]"), ("![a,", ",b]"), ("a[b[", "]c]"))
+  expect mistake_in("{before}{from}-{to}{after}")
+    == "{before}<{from}-{to}>{after}: {ranges.Flaw.malformed.message}"
+
+  name = each("{from}[-]{to}", "{from}-{to}[a]", "{from}-{to}a", "{from}-a{to}", "{from}-{last}")
+  expect mistake_in("{before}{name}{after}") == "no mistake"
+  expect mistake_in("{from}-{to}") == "no mistake"
+}
