@@ -10,9 +10,6 @@
   `echo '!web2' | hostrange 'web[1-3]'` prints web2, with no warning. Reading it always would hang a
   script that leaves its input open, or eat the input of a `while read` loop. An option that names a
   file of exclusions would be the safe way to offer this.
-- Should a choice that only resembles a range be refused? Today `[web2-web4]`, `[a1-a3]` and
-  `[0a-0f]` are each one name, as `[us-east]` has to be. So `web[1-5] ![web2-web4]` excludes
-  nothing, with no warning. Refusing them would also refuse a real name such as `[sw1-sw2]`.
 - Should a name be checked as a hostname? Today `!web1` doesn't exclude `web1.`, and `hostrange -`
   prints the name `-` and doesn't read standard input. We could ignore a final dot, and refuse a
   name that starts with a dash.
@@ -33,8 +30,9 @@
 - Of two names that differ only in case, the first is printed, as it was written.
 - A range can't run backward or have a step of 0, and both of its ends have to be able to come out
   as written. So `[08-100]` is fine, and `[1-010]` and `[001-10]` are mistakes.
-- A choice that starts with digits and then `-` or `..`, or is like `a-f`, has to be a valid range,
-  so that a slip doesn't become a name. To mean the text, bracket the dash: `[1[-]a,2[-]b]`.
+- A choice that starts with digits and then `-` or `..`, or is like `a-f` or `web2-web4`, has to be
+  a valid range, so that a slip doesn't become a name. To mean the text, bracket the dash:
+  `[1[-]a,2[-]b]`.
 - `[]` is a mistake, and so are a comma outside a bracket and a `!` inside a pattern.
 - Brackets nest up to 1,000 deep, which keeps the stack from overflowing.
 - The limit is from 1 to 2^63 - 1.

@@ -30,7 +30,10 @@ begins a comment.
 | `db[,-old]` | db db-old | a choice may be empty |
 | `n[1-5] !n[2-4]` | n1 n5 | an exclusion |
 
-Only numbers make a range. `[web2-web4]` is the one name `web2-web4`, so write `web[2-4]`.
+Only numbers make a range, so `[web2-web4]` and `[10.0.0.1-10.0.0.9]` are mistakes. Write `web[2-4]`
+and `10.0.0.[1-9]`. That's caught only in a choice with no bracket inside it, where a dash joins two
+names that differ in nothing but their final digits and their case. So `[rack01-03]`, `[sw1-fw2]`
+and `[sw1[-]sw2]` are each one name, and so is `web2-web4` outside a bracket.
 
 Names come in the order written, with the rightmost bracket changing fastest. One that comes up
 again isn't printed again. `web007` and `web7` are different machines, while `WEB7` and `web7` are
@@ -73,7 +76,7 @@ These are proved, from the arguments and the lines of standard input to the name
   other name is. A pattern stands for the same names when it's an exclusion.
 - A pattern that's accepted is read as the table above says. A range has the ends and the step that
   you wrote, and its numbers are padded to the width of the first. In an exclusion, it matches only
-  numbers with that padding.
+  numbers with that padding. A choice like `web2-web4` is never read as a name.
 - The size is the number of names before exclusions and repeats, however large. If it's over the
   limit, no name is printed.
 - The error for that blames the innermost bracket that's open when the count passes the limit, which
@@ -92,7 +95,8 @@ arithmetic where the compiler can't see that they're safe.
 
 These are only tested:
 - Which texts the parser refuses, apart from a range's own rules. It's compared with a model on
-  every text of up to six of the characters `a1-[],`, and on generated patterns.
+  every text of up to six of the characters `a1-[],`, on every choice of up to nine of `a1-`, and
+  on generated patterns.
 - An error's line number, underline and wording, the size that it shows, and its exact exit code.
 - The options' names, and the default limit.
 - Speed, and which exclusions are expanded. test/large.sh tries a million names, and patterns that

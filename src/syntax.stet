@@ -194,8 +194,8 @@ fn parse_bracket(edit input: Scanner) -> Node {
   }
 }
 
-// Tests the start of a choice. This takes in slips such as 1-, 1..5 and a-f, so that they're
-// refused as ranges and don't turn quietly into a name.
+// Tests the start of a choice. This takes in slips such as 1-, 1..5, a-f and web2-web4, so that
+// they're refused as ranges and don't turn quietly into a name.
 fn looks_like_range(rest: Str) -> Bool {
   claim result == starts_as_range(rest)
 
@@ -203,8 +203,27 @@ fn looks_like_range(rest: Str) -> Bool {
     return true
   }
 
+  end = rest.bytes.skip(0, name_bytes)
+  if rest.bytes[end..] is [',' | ']', ..] and repeats_stem(rest.bytes[..end]) { return true }
+
   digit_count = rest.bytes.skip(0, digits)
   digit_count > 0 and rest.bytes[digit_count..] is ['-', ..] | ['.', '.', ..]
+}
+
+// The last number is taken off just once, and only one dash can have stems of the same size on its
+// two sides, so the time is linear.
+fn repeats_stem(choice: [u8]) -> Bool {
+  claim result == is_between_names(choice)
+
+  trimmed = choice.trim_end_chars(digits)
+  if trimmed.size == choice.size { return false }
+  for at, byte in trimmed {
+    if byte != '-' { continue }
+    stem = trimmed[..at].trim_end_chars(digits)
+    if stem.size < at and stem.equals_no_case_ascii(trimmed[at + 1..]) { return true }
+  }
+
+  false
 }
 
 fn parse_range(edit input: Scanner) -> Node {
