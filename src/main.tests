@@ -51,6 +51,56 @@ test "standard input is read if the arguments are all exclusions" with scenarios
   })
 }
 
+test "a dash stands for standard input, in its place among the arguments" with scenarios {
+  with_tool(() => {
+    expect run_command("'web[1-3]' -", input: "!web2\n") == prints("web1 web3")
+    expect run_command("'a[1-2]' - 'c[1-2]'", input: "b1 !a2 # b2\nA1 C2 !c1\n")
+      == prints("a1 b1 C2")
+    expect run_command("'!n2' -", input: "n[1-3]") == prints("n1 n3")
+    expect run_command("a - b") == prints("a b")
+  })
+}
+
+test "-x - takes every word of standard input as an exclusion" with scenarios {
+  option = each("-x -", "--exclude -")
+  with_tool(() => {
+    expect run_command("'web[1-3]' {option}", input: "web2\n") == prints("web1 web3")
+    expect run_command("'web[1-4]' {option}", input: "web2 # web3\n!WEB4\n") == prints("web1 web3")
+    expect run_command("{option} a") == prints("a")
+    expect run_command("{option} ''", input: "a") == prints("")
+  })
+}
+
+test "patterns from a dash count toward the limit in its place" with scenarios {
+  with_tool(() => {
+    expect run_command("-l 5 - 'node[1-3]'", input: "a[1-3]\n") == refuses(1, [
+      "column 5: this bracket pushes the size over the limit of 5",
+      "  node[1-3]",
+      "      ^^^^^",
+      "The full size is 6 names, before exclusions. --limit sets the limit.",
+    ])
+    expect run_command("-l 5 'node[1-3]' -", input: "\na[1-3]\n").stderr
+      .starts_with("hostrange: line 2, column 2: this bracket")
+  })
+}
+
+test "standard input serves one purpose in a run" with scenarios {
+  arguments = each("- -", "a - b -", "- -x -", "a -x - --exclude -", "-x -", "-x - '!a'")
+  with_tool(() => {
+    refused = run_command(arguments, input: "web[1-3]\n")
+    expect refused.exit_code == 2 and refused.stdout == ""
+    expect refused.stderr.contains("standard input")
+  })
+}
+
+test "a dash doesn't wait for a terminal" with scenarios {
+  with_tool(() => {
+    process = start_command(each("a -", "a -x -"), has_piped_output: true, has_terminal: true)
+    expect process.wait_for_exit(1m) == 2
+    expect process.stdout() == ""
+  })
+}
+
 test "a comment ends at a carriage return" with scenarios {
   with_tool(() => {
     expect run_command("", input: "web[1-3] # all\r!web2\r") == prints("web1 web3")

@@ -27,3 +27,13 @@ test ! -s out
 
 expect_exit 2 "$PROGRAM" 'web[1-3'
 expect_text err "this bracket has no ']'"
+
+echo web2 > down
+expect_exit 0 "$PROGRAM" 'web[1-3]' -x - < down
+printf 'web1\nweb3\n' | diff - out
+
+# A folder can be opened, but not read.
+expect_exit 2 "$PROGRAM" 'web[1-3]' -x - < .
+test ! -s out
+expect_exit 2 "$PROGRAM" 'web[1-3]' - < .
+test ! -s out
