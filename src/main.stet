@@ -33,14 +33,32 @@ spec fn input_lines() -> [List<u8>] {
   })
 }
 
-// The words that the user wrote as patterns, in order.
-spec fn written_patterns(options: Options, lines: [List<u8>]) -> [List<u8>] {
-  patterns_in_all(options.patterns) + patterns_in_all(lines)
+// The arguments, with the lines of standard input in place of a dash.
+spec fn with_input(arguments: [List<u8>], lines: [List<u8>]) -> [List<u8>] {
+  arguments.flat_map(argument => if argument == "-" { lines } else { [argument] })
 }
 
-// The words that the user wrote as exclusions, in any of the three ways.
+// The texts in which a word is a pattern unless it starts with !, in order.
+spec fn pattern_texts(options: Options, lines: [List<u8>]) -> [List<u8>] {
+  with_input(options.patterns, lines) + if has_only_exclusions(options) { lines } else { [] }
+}
+
+// The words that the user wrote as patterns, in order.
+spec fn written_patterns(options: Options, lines: [List<u8>]) -> [List<u8>] {
+  patterns_in_all(pattern_texts(options, lines))
+}
+
+// The words that the user wrote as exclusions, with -x or with !.
 spec fn written_exclusions(options: Options, lines: [List<u8>]) -> [List<u8>] {
-  words_in_all(options.exclude) + exclusions_in_all(options.patterns) + exclusions_in_all(lines)
+  words_in_all(with_input(options.exclude, lines))
+    + exclusions_in_all(pattern_texts(options, lines))
+}
+
+// How many purposes the command line has for standard input.
+spec fn input_uses(options: Options) -> Int {
+  options.exclude.count(argument => argument == "-")
+    + options.patterns.count(argument => argument == "-")
+    + Int(has_only_exclusions(options))
 }
 
 spec fn has_only_exclusions(options: Options) -> Bool {
@@ -55,9 +73,9 @@ spec fn is_as_written(wanted: Request, options: Options) -> Bool {
 }
 
 spec fn has_written_mistake(options: Options) -> Bool {
-  has_mistake(words_in_all(options.exclude))
-    or has_mistake(words_in_all(options.patterns))
-    or has_mistake(words_in_all(input_lines()))
+  input_uses(options) > 1
+    or has_mistake(words_in_all(with_input(options.exclude, input_lines())))
+    or has_mistake(words_in_all(pattern_texts(options, input_lines())))
 }
 
 spec fn is_input_unusable() -> Bool {
@@ -69,8 +87,8 @@ fn read_request(options: Options) -> Request {
   claim if succeeds { is_as_written(result, options) }
 
   // Standard input is read to its end, or else not at all.
-  claim if succeeds and has_only_exclusions(options) { last io.Reader.read_line returned none }
-  claim if not has_only_exclusions(options) { io.Reader.read_line never called }
+  claim if succeeds and input_uses(options) == 1 { last io.Reader.read_line returned none }
+  claim if input_uses(options) != 1 { io.Reader.read_line never called }
 
   var wanted = read_arguments(options)
 
@@ -174,7 +192,13 @@ fn run(options: Options) {
     any read_request(_) returned request { sizes.exact_total(request.patterns) <= options.limit }
   }
 
-  // Nothing is printed if any word has a mistake.
+  // Standard input isn't left unread, with whatever exclusions it has, if the user meant it to
+  // count.
+  claim before Console.print(_) {
+    input_uses(options) == 0 or last io.Reader.read_line returned none
+  }
+
+  // Nothing is printed if any word has a mistake, or standard input has two purposes.
   claim before Console.print(_) { not has_written_mistake(options) }
 
   // No name is printed that the user excluded, however the exclusion was given.

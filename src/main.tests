@@ -267,12 +267,15 @@ fn Gap.text(self) -> Text {
   }
 }
 
+// What standard input is for.
+type Piped = nothing | patterns | patterns_at_dash | exclusions_at_dash
+
 data Written { pieces: List<Piece>, gap: Gap, route: Route }
 
 test "an exclusion counts however it's given, and a comment never does" (
   wanted: [Written],
   unwanted: [Written],
-  has_piped_patterns: Bool,
+  piped: Piped,
 ) with scenarios {
   // The last pattern has every name of the exclusions, so that losing any of them would show.
   exclusions = model.patterns_from(unwanted.map(written => written.pieces))
@@ -283,6 +286,8 @@ test "an exclusion counts however it's given, and a comment never does" (
   for at, exclusion in exclusions {
     gap = unwanted[at].gap.text()
     match unwanted[at].route {
+      :short_option if piped is :exclusions_at_dash => input.add("{exclusion}{gap}")
+      :option_with_bang if piped is :exclusions_at_dash => input.add("{gap}!{exclusion}{gap}")
       :bang_argument => arguments.add(" '{gap}!{exclusion}'")
       :short_option => arguments.add(" -x '{exclusion}{gap}'")
       :long_option => arguments.add(" --exclude '{gap}{exclusion}{gap}{exclusion}'")
@@ -292,11 +297,39 @@ test "an exclusion counts however it's given, and a comment never does" (
   }
 
   for at, pattern in patterns { listed.add("{pattern}{wanted.get(at)?.gap.text() else " "}") }
-  if has_piped_patterns { input = listed } else { arguments.add(" '{listed}'") }
+  if piped is :patterns | :patterns_at_dash { input = listed } else { arguments.add(" '{listed}'") }
+  if piped is :patterns_at_dash { arguments.add(" -") }
+  if piped is :exclusions_at_dash { arguments.add(" -x -") }
 
   with_tool(() => {
     expect run_command(arguments, input)
       == CommandResult { stdout: model.output(patterns, exclusions) }
+  })
+}
+
+test "any run of arguments can be piped in at a dash instead" (
+  drawn: [(List<Piece>, Bool)],
+  cuts: (u8, u8),
+  pick: u8,
+) with scenarios {
+  words = drawn.first_items(5).map(((pieces, is_exclusion)) => {
+    "{if is_exclusion { "!" } else { "" }}{model.patterns_from([pieces])[0]}"
+  })
+
+  from = Int(cuts.0) % (words.size + 1)
+  to = from + Int(cuts.1) % (words.size - from + 1)
+  quoted = words.map(word => "'{word}'")
+  limit = "-l {Int(pick) + 1}"
+  with_tool(() => {
+    plain = run_command("{limit} {quoted.join(" ")}")
+    piped = run_command(
+      "{limit} {quoted[..from].join(" ")} - {quoted[to..].join(" ")}",
+      input: words[from..to].join("\n"),
+    )
+
+    // An error differs only in its line number.
+    expect piped.exit_code == plain.exit_code and piped.stdout == plain.stdout
+    expect piped.stderr.cut_text("column").1 == plain.stderr.cut_text("column").1
   })
 }
 
@@ -363,7 +396,11 @@ test "an error's line and column lead to its place in the input" (
   with_tool(() => {
     expect run_command("-l 9", text).stderr.starts_with("hostrange: line {line}, column {column}: ")
     expect run_command("-l 9 '{text}'").stderr.starts_with("hostrange: column {column}: ")
+    expect run_command("-l 9 -", text).stderr
+      .starts_with("hostrange: line {line}, column {column}: ")
     if fault is not :too_large {
+      expect run_command("h -x -", text).stderr
+        .starts_with("hostrange: line {line}, column {column}: ")
       expect run_command("h -x '{text}'").stderr.starts_with("hostrange: column {column}: ")
     }
   })
