@@ -6,16 +6,11 @@
 - Is the limit for each pattern, or for the whole run? We count all of a run's patterns together.
 - Are `WEB1` and `web1` one machine? We assume so, as DNS does, since printing an excluded machine
   is the worse mistake.
-- Should exclusions on standard input count when the patterns are arguments? Today
-  `echo '!web2' | hostrange 'web[1-3]'` prints web2, with no warning. Reading it always would hang a
-  script that leaves its input open, or eat the input of a `while read` loop. An option that names a
-  file of exclusions would be the safe way to offer this.
-- Should a name be checked as a hostname? Today `!web1` doesn't exclude `web1.`, and `hostrange -`
-  prints the name `-` and doesn't read standard input. We could ignore a final dot, and refuse a
-  name that starts with a dash.
+- Should a name be checked as a hostname? Today `!web1` doesn't exclude `web1.`. We could ignore a
+  final dot, and refuse a name that starts with a dash.
 
 ## Rules that must always hold
-1. A name that I excluded is never printed.
+1. A name that I excluded is never printed, also when the exclusion came through `-` or `-x -`.
 2. Every other name that my patterns stand for is printed, and nothing else is.
 3. No name is printed twice, and the same patterns always give the same order.
 4. Zero padding comes out as I wrote it, and `web007` is never taken for `web7`.
@@ -38,10 +33,12 @@
 - The limit is from 1 to 2^63 - 1.
 - A run that's left with no names succeeds, and so does an exclusion that matches nothing.
 - An argument that's empty, or only a comment, is a list of no patterns, so standard input isn't
-  read. That doesn't go for `-x`.
+  read without a `-`. That doesn't go for `-x`.
 - A comment ends at a line feed or a carriage return. Only line feeds count for an error's line
   number, as in grep.
 - An error's column is counted in bytes from the start of the line or the argument. Only standard
   input has line numbers.
 - With no pattern and a terminal for standard input, the command asks for one and exits with 2.
-- Only the first mistake is reported. A size of more than 30 digits is shown rounded down.
+- Only the first mistake is reported. Two purposes for standard input come first, then the words of
+  `-x`, and then the others.
+- A size of more than 30 digits is shown rounded down.

@@ -14,9 +14,15 @@ Build it with `stet release -o out/hostrange`, and run it as
     hostrange [--limit N] [--exclude PATTERN]... [PATTERN...]
 
 Put patterns in single quotes, to keep the shell away from `[` and `!`. If the arguments are only
-exclusions, or there are none, patterns are read from standard input. Otherwise it isn't read at
-all, even for exclusions. Either way, whitespace separates patterns, and a word that starts with `#`
-begins a comment.
+exclusions, or there are none, patterns are read from standard input. Otherwise it's read only if
+you ask for it with a dash:
+- An argument that's exactly `-` stands for all of standard input. Its patterns take that
+  argument's place in the order, and its exclusions apply to the whole run.
+- `-x -` reads every word of standard input as an exclusion, with or without `!`.
+
+Standard input serves one purpose in a run, so it's a mistake to name it twice, or to give `-x -`
+when the patterns would be read from there. It can't be a terminal. There and in an argument,
+whitespace separates patterns, and a word that starts with `#` begins a comment.
 
 ## Patterns
 
@@ -41,8 +47,7 @@ the same one.
 
 An exclusion, written `!PATTERN` or `-x PATTERN`, applies to every pattern in the run, wherever it
 stands. It can be of any size, and doesn't count toward the limit. To exclude the hosts in a file,
-pass `-x "$(cat down.txt)"`. If that's too long for an argument (128 KB on Linux), put the patterns
-and the exclusions on standard input, with `!` before each exclusion.
+run `hostrange 'web[1-99]' -x - < down.txt`.
 
 ## The limit
 
@@ -70,8 +75,9 @@ option or for unreadable input, and 101 if the output couldn't be written.
 ## What's proved, and what's tested
 
 These are proved, from the arguments and the lines of standard input to the names that are printed:
-- No name is printed that you excluded, by `!` or by `-x`. An exclusion on standard input counts
-  only if the patterns come from there too.
+- No name is printed that you excluded, by `!` or by `-x`. That includes an exclusion on standard
+  input, if there's a `-` or a `-x -` or the patterns come from there. Then no name is printed until
+  the input has ended. Otherwise it isn't read.
 - Every other name that your patterns stand for is printed, once and in the order above, and no
   other name is. A pattern stands for the same names when it's an exclusion.
 - A pattern that's accepted is read as the table above says. A range has the ends and the step that
@@ -84,8 +90,8 @@ These are proved, from the arguments and the lines of standard input to the name
   used up the limit exactly. The column is the bracket's place in its pattern, plus the pattern's
   place in its line. Finding the pattern's place is only tested.
 - If the parser refuses any pattern or exclusion, no name is printed. Once the options are read, a
-  run is refused only for that, for its size, or because standard input is a terminal or can't be
-  read. A refused run doesn't exit with 0.
+  run is refused only for that, for its size, or because standard input has two purposes, is a
+  terminal or can't be read. A refused run doesn't exit with 0.
 
 The proofs start from what Stet's library gives for the options and for each line of input, and end
 where a name is handed to it to print. They say nothing of time or memory, or of a run that crashes

@@ -3,7 +3,7 @@ import cli
 import io
 import ./expansion { all_names, has_in_any_case }
 import ./odometer { Odometer }
-import ./request { Refusal, Request, any_covers, has_mistake }
+import ./request { Refusal, Request, Role, any_covers, has_mistake }
 import ./sieve { Sieve, is_excluded, sifted }
 import ./sizes { Limit }
 import ./words { exclusions_in_all, patterns_in_all, words_in_all }
@@ -14,6 +14,7 @@ import ./words { exclusions_in_all, patterns_in_all, words_in_all }
 //   [1-20]           a range; [001-020] keeps its zeros
 //   [1-20/2]         a range with a step
 //   !PATTERN         an exclusion, which applies to all the other patterns
+//   -                standard input; after -x, every word of it is an exclusion
 //
 // Put patterns in single quotes, as in: hostrange 'web[01-20/2].[east,west]' '!web07.east'
 data Options {
@@ -35,6 +36,8 @@ spec fn input_lines() -> [List<u8>] {
 
 // The arguments, with the lines of standard input in place of a dash.
 spec fn with_input(arguments: [List<u8>], lines: [List<u8>]) -> [List<u8>] {
+  claim arguments.has("-") or result == arguments
+
   arguments.flat_map(argument => if argument == "-" { lines } else { [argument] })
 }
 
@@ -90,64 +93,106 @@ fn read_request(options: Options) -> Request {
   claim if succeeds and input_uses(options) == 1 { last io.Reader.read_line returned none }
   claim if input_uses(options) != 1 { io.Reader.read_line never called }
 
-  var wanted = read_arguments(options)
-
   // An empty argument, as from an unset shell variable, means no names and not standard input.
-  has_empty_argument = options.patterns.any(argument => words.outside_comments(argument).is_empty())
-  if wanted.patterns.is_empty() and not has_empty_argument { read_input(edit wanted) }
-
-  wanted
-}
-
-fn read_arguments(options: Options) -> Request {
-  claim if succeeds { result.pattern_words() == written_patterns(options, []) }
-  claim if succeeds { result.exclusion_words == written_exclusions(options, []) }
-  claim fails
-    == (has_mistake(words_in_all(options.exclude)) or has_mistake(words_in_all(options.patterns)))
+  needs_patterns = options.patterns.all(argument => words.are_all_exclusions(argument))
+  check_input_uses(dash_count(options.exclude) + dash_count(options.patterns), needs_patterns)
 
   var wanted = Request()
-  for at, argument in options.exclude {
-    invariant wanted.exclusion_words == words_in_all(options.exclude[..at])
-
-    wanted.exclude(argument)
+  read_arguments(options.exclude, :exclusions, edit wanted)
+  spec excluded = with_input(options.exclude, input_lines())
+  prove wanted.pattern_words() == [] and wanted.exclusion_words == words_in_all(excluded)
+  prove options.exclude.has("-") or input_lines() == []
+  read_arguments(options.patterns, :patterns, edit wanted)
+  spec given = with_input(options.patterns, input_lines())
+  prove wanted.pattern_words() == patterns_in_all(given)
+  prove wanted.exclusion_words == words_in_all(excluded) + exclusions_in_all(given)
+  prove needs_patterns == has_only_exclusions(options)
+  prove not needs_patterns or input_lines() == []
+  if needs_patterns {
+    read_input(
+      :patterns,
+      edit wanted,
+      if_terminal: "give a pattern, such as 'web[01-20]' (see --help)",
+    )
   }
 
-  spec by_option = wanted.exclusion_words
-  for at, argument in options.patterns {
-    invariant wanted.pattern_words() == patterns_in_all(options.patterns[..at])
-    invariant wanted.exclusion_words == by_option + exclusions_in_all(options.patterns[..at])
-
-    wanted.add(argument)
-  }
-
+  prove excluded == with_input(options.exclude, input_lines())
+  prove given == with_input(options.patterns, input_lines())
   wanted
 }
 
-fn read_input(edit wanted: Request) {
+fn dash_count(arguments: [Text]) -> Int {
+  claim result == arguments.count(argument => argument == "-")
+  claim (result > 0) == arguments.has("-")
+
+  arguments.count(argument => argument == "-")
+}
+
+fn check_input_uses(dashes: Int, needs_patterns: Bool) {
+  claim fails == (dashes + Int(needs_patterns) > 1)
+  claim never fails :too_large(_)
+
+  if dashes > 1 {
+    fail Refusal.malformed("standard input can be named with '-' only once")
+  }
+
+  if dashes == 1 and needs_patterns {
+    fail Refusal.malformed(
+      "standard input can't give both the patterns and -x; give a pattern as an argument"
+    )
+  }
+}
+
+fn read_arguments(arguments: [Text], role: Role, edit wanted: Request) {
+  proved require dash_count(arguments) <= 1
+  claim fails
+      == (has_mistake(words_in_all(with_input(arguments, input_lines())))
+        or is_input_unusable()) by {
+    at_one_dash(arguments, input_lines())
+  }
+
+  claim if succeeds {
+    wanted.follows(old wanted, with_input(arguments, input_lines()), role)
+  } by {
+    at_one_dash(arguments, input_lines())
+  }
+
+  claim if succeeds and arguments.has("-") { last io.Reader.read_line returned none }
+  claim if not arguments.has("-") {
+    io.Reader.read_line never called and not is_input_unusable() and input_lines() == []
+  }
+
+  dash = arguments.find("-") else return add_all(arguments, role, edit wanted)
+  add_all(arguments[..dash], role, edit wanted)
+  read_input(role, edit wanted, if_terminal: "'-' reads standard input, which can't be a terminal")
+  add_all(arguments[dash + 1..], role, edit wanted)
+}
+
+fn add_all(arguments: [Text], role: Role, edit wanted: Request) {
+  claim fails == has_mistake(words_in_all(arguments))
+  claim if succeeds { wanted.follows(old wanted, arguments, role) }
+
+  for at, argument in arguments {
+    invariant wanted.follows(old wanted, arguments[..at], role)
+
+    wanted.add(argument, role)
+  }
+}
+
+fn read_input(role: Role, edit wanted: Request, if_terminal: Str) {
   claim if succeeds { last io.Reader.read_line returned none }
   claim fails == (has_mistake(words_in_all(input_lines())) or is_input_unusable())
-  claim if succeeds {
-    wanted.pattern_words() == (old wanted).pattern_words() + patterns_in_all(input_lines())
-  }
+  claim if succeeds { wanted.follows(old wanted, input_lines(), role) }
 
-  claim if succeeds {
-    wanted.exclusion_words == (old wanted).exclusion_words + exclusions_in_all(input_lines())
-  }
-
-  if Terminal.is_terminal(:input) {
-    fail Refusal.malformed("give a pattern, such as 'web[01-20]' (see --help)")
-  }
+  if Terminal.is_terminal(:input) { fail Refusal.malformed(if_terminal) }
 
   var input = io.stdin(), line_number = 0
   while input.read_line() is some(line) {
     invariant not has_mistake(words_in_all(input_lines())) and not is_input_unusable()
-    invariant wanted.pattern_words()
-      == (old wanted).pattern_words() + patterns_in_all(input_lines())
-    invariant wanted.exclusion_words
-      == (old wanted).exclusion_words + exclusions_in_all(input_lines())
+    invariant wanted.follows(old wanted, input_lines(), role)
 
     line_number += 1
-    wanted.add(line.utf8_lossy(), line_number)
+    wanted.add(line.utf8_lossy(), role, line_number)
   }
 }
 
@@ -267,4 +312,27 @@ fn main() -> u8 {
   }
 
   0
+}
+
+// The words of standard input come between those of the arguments on each side of the dash.
+proof fn at_one_dash(arguments: [List<u8>], lines: [List<u8>]) {
+  require arguments.count(argument => argument == "-") <= 1
+
+  spec dash = arguments.find("-") else 0
+  spec whole = with_input(arguments, lines)
+  spec left = arguments[..dash]
+  spec right = arguments[min(dash + 1, arguments.size)..]
+  claim if arguments.has("-") {
+    words_in_all(whole) == words_in_all(left) + words_in_all(lines) + words_in_all(right)
+      and patterns_in_all(whole)
+        == patterns_in_all(left) + patterns_in_all(lines) + patterns_in_all(right)
+      and exclusions_in_all(whole)
+        == exclusions_in_all(left) + exclusions_in_all(lines) + exclusions_in_all(right)
+  }
+
+  if arguments.has("-") {
+    prove arguments == left + [arguments[dash]] + right
+    prove with_input(left, lines) == left and with_input(right, lines) == right
+    prove whole == left + lines + right
+  }
 }

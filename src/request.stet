@@ -8,6 +8,11 @@ import ./words { exclusions_in, patterns_in, words_in }
 // Each of these holds the message for the user.
 pub type Refusal = malformed(Text) | too_large(Text)
 
+// What the words of a text are for.
+pub type Role =
+  | patterns    // Only a word that starts with ! is an exclusion.
+  | exclusions  // Every word is one, with or without !.
+
 // Whether the parser accepts the word, and reads it as this node.
 pub spec fn reads_as(word: [u8], node: Node) -> Bool {
   is_utf8(word)
@@ -54,9 +59,33 @@ pub fn Request.new() -> Request {
   Request {}
 }
 
-// Adds the patterns in an argument, or in a line of standard input. One that starts with ! is an
-// exclusion.
-pub fn Request.add(edit self, text: Str, line: Int? = none) {
+// Whether this is the earlier request with the words of these texts added.
+pub spec fn Request.follows(self, earlier: Request, texts: [List<u8>], role: Role) -> Bool {
+  @pattern_words()
+      == earlier.pattern_words()
+        + (if role is :patterns { words.patterns_in_all(texts) } else { [] })
+    and @exclusion_words
+      == earlier.exclusion_words
+        + (if role is :patterns {
+          words.exclusions_in_all(texts)
+        } else {
+          words.words_in_all(texts)
+        })
+}
+
+// Adds the words of an argument, or of a line of standard input.
+pub fn Request.add(edit self, text: Str, role: Role, line: Int? = none) {
+  claim fails == has_mistake(words_in(text))
+  claim never fails :too_large(_)
+  claim if succeeds { @follows(old self, [text.bytes], role) }
+
+  match role {
+    :patterns => @add_patterns(text, line)
+    :exclusions => @add_exclusions(text, line)
+  }
+}
+
+fn Request.add_patterns(edit self, text: Str, line: Int?) {
   claim fails == has_mistake(words_in(text))
   claim never fails :too_large(_)
   claim if succeeds {
@@ -81,15 +110,14 @@ pub fn Request.add(edit self, text: Str, line: Int? = none) {
   }
 }
 
-// Adds every pattern in the text as an exclusion, whether or not it starts with !.
-pub fn Request.exclude(edit self, text: Str) {
+fn Request.add_exclusions(edit self, text: Str, line: Int?) {
   claim fails == has_mistake(words_in(text))
   claim never fails :too_large(_)
   claim @pattern_words() == (old self).pattern_words()
   claim if succeeds { @exclusion_words == old @exclusion_words + words_in(text) }
 
   for word in words.outside_comments(text) {
-    @exclusions.push(parse(Source { text: word.text, offset: word.offset }))
+    @exclusions.push(parse(Source { text: word.text, line, offset: word.offset }))
     @exclusion_words = proof_only(@exclusion_words + [word.text.bytes])
   }
 }

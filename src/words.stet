@@ -72,6 +72,14 @@ pub fn outside_comments(text: Str) -> List<Word> {
   words
 }
 
+// Whether the text has words, and they all start with !.
+pub fn are_all_exclusions(text: Str) -> Bool {
+  claim result == (words_in(text).size > 0 and patterns_in(text).size == 0)
+
+  words = outside_comments(text)
+  not words.is_empty() and words.all(word => word.text.starts_with("!"))
+}
+
 fn add_until_comment(part: Str, part_offset: Size, edit words: List<Word>) {
   from part
 
