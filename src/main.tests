@@ -154,6 +154,36 @@ test "other names with a dash in them stay names" with scenarios {
   })
 }
 
+test "a name that starts with a dash is a mistake" with scenarios {
+  with_tool(() => {
+    expect run_command("'web[1-3] -web2'") == refuses(2, [
+      "column 10: a name can't start with a dash; an exclusion is written with '!', as in !web2",
+      "  -web2",
+      "  ^^^^^",
+    ])
+
+    (arguments, input) = each(
+      ("'web[1-3]' '[a,]-web2'", ""),
+      ("'[,a]-b'", ""),
+      ("'[,-a]'", ""),
+      ("a '!-'", ""),
+      ("a -x 'b [c,-d]'", ""),
+      ("'a - b'", "c"),
+      ("a -x ' -'", "c"),
+      ("-- -web2", ""),
+      ("", "a\n-\n"),
+      ("a -", "-"),
+      ("a -x -", "-"),
+      ("'[n,-][1-{"9".repeat(40)}]'", ""),
+      ("a '![n[1-{"9".repeat(40)}],]-'", ""),
+    )
+
+    refused = run_command(arguments, input)
+    expect refused.exit_code == 2 and refused.stdout == ""
+    expect refused.stderr.contains("start with a dash; an exclusion is written with '!'")
+  })
+}
+
 test "a pattern that's over the limit prints no names, and shows its bracket" with scenarios {
   with_tool(() => {
     expect run_command("-l 4 'a[1-2][x,y]'") == prints("a1x a1y a2x a2y")
