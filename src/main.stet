@@ -251,6 +251,9 @@ fn run(options: Options) {
     not any_covers(written_exclusions(options, input_lines()), name)
   }
 
+  // The next tool can't take a name for an option.
+  claim before Console.print(name) { not name.starts_with("-") }
+
   // The names come out in order, and only their number can get them refused.
   claim every read_request(_) returned wanted {
     is_as_written(wanted, options)

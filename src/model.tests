@@ -17,12 +17,15 @@ pub table Piece | text: Str {
   two_choices   | "[1,"
 }
 
-// Makes a valid pattern, by skipping the pieces that can't come next and closing what's left open.
-pub fn pattern_from(pieces: [Piece]) -> Text {
-  var pattern = "h"
+// Makes a valid pattern.
+pub fn pattern_from(pieces: [Piece]) -> Text { "h" + balanced(pieces.map(piece => piece.text)) }
+
+// Joins the pieces, skipping those that can't come next and closing what's left open.
+pub fn balanced(pieces: [Str]) -> Text {
+  var pattern = ""
   for piece in pieces {
-    if piece is :comma | :close and open_brackets(pattern).is_empty() { continue }
-    pattern.add(piece.text)
+    if piece is "," | "]" and open_brackets(pattern).is_empty() { continue }
+    pattern.add(piece)
   }
 
   closed(pattern).replace("[]", "[,]")
@@ -72,6 +75,7 @@ pub fn expanded(pattern: Str) -> List<Text> {
 fn spelled_out(choice: Str) -> List<Text> {
   if choice.has('[') { return [choice] }
   (first, some(rest)) = choice.cut('-') else return [choice]
+  if first.to_u64() is none { return [choice] }
   (last, step) = rest.cut('/')
   var numbers = List<Text>(), number = whole(first)
   while number <= whole(last) {
@@ -120,16 +124,20 @@ pub fn bracket_at(pattern: Str, start: Int) -> Text {
   pattern[start..end]
 }
 
-// Judges a text that has only the characters a1-[], by replacing its first innermost bracket with
-// ? if that can be empty, or else with +.
+// Judges a text that has only the characters a1-[],
 pub fn is_valid(text: Str) -> Bool {
+  is_well_formed(text) and not expanded(text).any(name => name.starts_with("-"))
+}
+
+// Replaces the text's first innermost bracket with ? if that can be empty, or else with +.
+fn is_well_formed(text: Str) -> Bool {
   close =
     text.find(']') else return not text.has('[') and not text.has(',') and not can_be_empty(text)
   open = text[..close].find_last('[') else return false
   choices = text[open + 1..close].split(',').list()
   if open + 1 == close or not choices.all(choice => is_valid_choice(choice)) { return false }
   mark = if choices.any(choice => can_be_empty(choice)) { "?" } else { "+" }
-  is_valid("{text[..open]}{mark}{text[close + 1..]}")
+  is_well_formed("{text[..open]}{mark}{text[close + 1..]}")
 }
 
 fn can_be_empty(text: Str) -> Bool { text.bytes.all(byte => byte == '?') }

@@ -105,3 +105,28 @@ test "two names that differ only in their final numbers are never one name" (
   expect mistake_in("{before}{name}{after}") == "no mistake"
   expect mistake_in("{from}-{to}") == "no mistake"
 }
+
+table StartPiece | text: Str {
+  letters        | "ab"
+  dash           | "-"
+  range          | "[1-2]"
+  optional       | "[,ab]"
+  open           | "["
+  comma          | ","
+  close          | "]"
+}
+
+test "a pattern is refused just if one of its names starts with a dash, or is empty" (
+  pieces: [StartPiece],
+) {
+  pattern = model.balanced(pieces.first_items(16).map(piece => piece.text))
+  names = model.expanded(pattern)
+  found = mistake_in(each("", "!") + pattern)
+  if names.any(name => name.starts_with("-")) {
+    expect found.contains("can't start with a dash")
+  } else if names.has("") {
+    expect found.ends_with("would be empty")
+  } else {
+    expect found == "no mistake"
+  }
+}
