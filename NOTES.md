@@ -7,7 +7,7 @@
 - Are `WEB1` and `web1` one machine? We assume so, as DNS does, since printing an excluded machine
   is the worse mistake.
 - Should a name be checked as a hostname? Today `!web1` doesn't exclude `web1.`. We could ignore a
-  final dot, and refuse a name that starts with a dash.
+  final dot.
 
 ## Rules that must always hold
 1. A name that I excluded is never printed, also when the exclusion came through `-` or `-x -`.
@@ -18,10 +18,13 @@
    If they're within it, they aren't refused for their size.
 6. The error for a pattern that's too large points to the bracket that pushed it over.
 7. A mistake in any pattern gets me an error and no names.
+8. No printed name starts with a dash.
 
 ## Other rules
-- A name has only ASCII letters, digits, `-`, `.` and `_`, and can't be empty. Nothing else about
-  it is checked, such as its length. `web1.` isn't `web1`.
+- A name has only ASCII letters, digits, `-`, `.` and `_`, and can't be empty or start with a
+  dash. Nothing else about it is checked, such as its length. `web1.` isn't `web1`.
+- An argument that starts with a dash and a letter is read as options, unless it comes after `--`.
+  So `-web2` gets the error for an unknown option, and `-xen1` means `-x en1`.
 - Of two names that differ only in case, the first is printed, as it was written.
 - A range can't run backward or have a step of 0, and both of its ends have to be able to come out
   as written. So `[08-100]` is fine, and `[1-010]` and `[001-10]` are mistakes.

@@ -41,6 +41,9 @@ and `10.0.0.[1-9]`. That's caught only in a choice with no bracket inside it, wh
 names that differ in nothing but their final digits and their case. So `[rack01-03]`, `[sw1-fw2]`
 and `[sw1[-]sw2]` are each one name, and so is `web2-web4` outside a bracket.
 
+No name can start with a dash, since the next tool would take it for an option. A pattern or an
+exclusion that stands for even one such name is a mistake, as `[,a]-b` is.
+
 Names come in the order written, with the rightmost bracket changing fastest. One that comes up
 again isn't printed again. `web007` and `web7` are different machines, while `WEB7` and `web7` are
 the same one.
@@ -78,6 +81,7 @@ These are proved, from the arguments and the lines of standard input to the name
 - No name is printed that you excluded, by `!` or by `-x`. That includes an exclusion on standard
   input, if there's a `-` or a `-x -` or the patterns come from there. Then no name is printed until
   the input has ended. Otherwise it isn't read.
+- No name is printed that starts with a dash.
 - Every other name that your patterns stand for is printed, once and in the order above, and no
   other name is. A pattern stands for the same names when it's an exclusion.
 - A pattern that's accepted is read as the table above says. A range has the ends and the step that

@@ -33,6 +33,10 @@ pub spec fn has_in_any_case(list: [List<u8>], name: [u8]) -> Bool {
   any listed in list { name.equals_no_case_ascii(listed) }
 }
 
+pub spec fn has_leading_dash(names: [List<u8>]) -> Bool {
+  any name in names { name.starts_with("-") }
+}
+
 // The size that's checked against the limit is the number of names.
 pub proof fn size_counts_names(node: Node) {
   claim names_of(node).size == exact_size(node)

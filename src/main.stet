@@ -1,7 +1,7 @@
 // The hostrange command. This is the only module that reads or prints.
 import cli
 import io
-import ./expansion { all_names, has_in_any_case }
+import ./expansion { all_names, has_in_any_case, has_leading_dash }
 import ./odometer { Odometer }
 import ./request { Refusal, Request, Role, any_covers, has_mistake }
 import ./sieve { Sieve, is_excluded, sifted }
@@ -201,6 +201,7 @@ spec fn printed_names() -> [List<u8>] { Console.print.calls.map(call => call.arg
 fn print_names(wanted: Request) {
   claim printed_names() == sifted(all_names(wanted.patterns), wanted.exclusions)
   claim before Console.print(line) { not is_excluded(line, wanted.exclusions) }
+  claim before Console.print(line) { not line.starts_with("-") }
   claim before Console.print(line) {
     not any Console.print(earlier) returned _ { earlier.lower_ascii() == line.lower_ascii() }
   }
@@ -215,6 +216,7 @@ fn print_names(wanted: Request) {
 
     for name in Odometer(pattern) {
       invariant made + _rest.remaining() == all_names(wanted.patterns[..at + 1])
+      invariant not has_leading_dash(_rest.remaining())
       invariant sieve.has_seen(made, wanted.exclusions)
       invariant printed_names() == sifted(made, wanted.exclusions)
       invariant every Console.print(earlier) returned _ { sieve.blocks(earlier) }

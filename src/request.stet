@@ -1,4 +1,5 @@
 // Gathers the patterns and exclusions of one run.
+import ./expansion { has_leading_dash, names_of }
 import ./matching
 import ./messages { Source }
 import ./sizes { Limit, TooLarge }
@@ -50,6 +51,7 @@ pub type Request {
   pub readonly exclusion_words: ProofOnly<List<List<u8>>> = proof_only([]),
 }
   claim all_read_as(@pattern_words(), @patterns) and all_read_as(@exclusion_words, @exclusions)
+  claim every pattern in @patterns { not has_leading_dash(names_of(pattern)) }
 
 pub spec fn Request.pattern_words(self) -> [List<u8>] { @sources.map(source => source.text.bytes) }
 
@@ -152,7 +154,9 @@ pub fn Request.name_count(self) -> Int {
 
 fn parse(source: Source) -> Node {
   claim fails == is_mistaken(source.text)
-  claim if succeeds { reads_as(source.text, result) }
+  claim if succeeds {
+    reads_as(source.text, result) and not has_leading_dash(names_of(result))
+  }
 
   syntax.parse(source.text) catch found { fail Refusal.malformed(messages.mistake(source, found)) }
 }

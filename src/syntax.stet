@@ -7,6 +7,7 @@
 part proofs/syntax
 
 import scan { Scanner }
+import ./expansion { all_names, has_leading_dash, joined_names, names_of, pairs }
 import ./ranges { Range }
 
 // The bytes of a pattern that a message points to.
@@ -115,6 +116,7 @@ spec fn is_name(text: [u8]) -> Bool {
 // A leading ! is skipped. What it means is up to the caller.
 pub fn parse(pattern: Str) -> Node {
   claim if succeeds { is_whole_pattern(result, pattern) }
+  claim if succeeds { not has_leading_dash(names_of(result)) }
 
   whole = Span { start: 0, end: pattern.size }
   var input = scan.new(pattern)
@@ -124,11 +126,14 @@ pub fn parse(pattern: Str) -> Node {
   }
 
   if not input.is_at_end() { fail unexpected_character(input) }
-  if root.can_be_empty() {
-    fail Mistake { span: whole, message: "one of this pattern's names would be empty" }
+  match root.opening() {
+    :dash => fail Mistake {
+      span: whole,
+      message: "a name can't start with a dash; an exclusion is written with '!', as in !web2",
+    }
+    :empty => fail Mistake { span: whole, message: "one of this pattern's names would be empty" }
+    :sound => root
   }
-
-  root
 }
 
 // Stops at the first character that can't be part of a sequence.
@@ -256,11 +261,53 @@ table objection(character: Char) -> Str {
   else => "a name can only have ASCII letters, digits, '-', '.' and '_'"
 }
 
-fn Node.can_be_empty(self) -> Bool {
+// How a node's names start: `dash` if any does with a dash, or else `empty` if any is empty.
+type Opening = dash | empty | sound
+
+spec fn opens_with(names: [List<u8>], opening: Opening) -> Bool {
+  (opening is :dash) == has_leading_dash(names)
+    and (opening is :dash or (opening is :empty) == names.has([]))
+}
+
+// One walk answers both questions. Asking each part whether it can be empty would walk it again at
+// each level of nesting.
+fn Node.opening(self) -> Opening {
+  claim opens_with(names_of(self), result)
+
   match self {
-    :text(text) => text.is_empty()
-    :range(_) => false
-    :sequence(parts) => parts.all(part => part.can_be_empty())
-    :bracket(_, choices) => choices.any(choice => choice.can_be_empty())
+    :text(text) => if text.starts_with("-") {
+      :dash
+    } else if text.is_empty() {
+      :empty
+    } else {
+      :sound
+    }
+    :range(range) => {
+      proof range_opening(range)
+      :sound
+    }
+    :sequence(parts) => {
+      var opening = Opening.empty
+      for at, part in parts {
+        invariant opens_with(joined_names(parts, at), opening)
+
+        proof expansion.size_counts_names(part)
+        proof pairs_opening(joined_names(parts, at), names_of(part))
+        if opening is :empty { opening = part.opening() }
+      }
+
+      opening
+    }
+    :bracket(_, choices) => {
+      var opening = Opening.sound
+      for at, choice in choices {
+        invariant opens_with(all_names(choices[..at]), opening)
+
+        found = choice.opening()
+        if found is :dash or opening is :sound { opening = found }
+      }
+
+      opening
+    }
   }
 }

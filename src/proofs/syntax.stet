@@ -1,4 +1,5 @@
-// Proves that each node that the parser builds is what the text that it read says.
+// Proves that each node that the parser builds is what the text that it read says, and how its
+// names start.
 part of syntax
 
 spec fn is_in_place(input: Scanner) -> Bool {
@@ -138,4 +139,21 @@ proof fn each_choice_is_written(choices: [Node], count: Int, text: [u8], from: I
       each_choice_is_written(choices, count - 1, text, from, cut - 1)
     }
   }
+}
+
+proof fn range_opening(range: Range) {
+  claim opens_with(names_of(:range(range)), :sound)
+
+  prove every name in names_of(:range(range)) { range.includes(name) } by {
+    ranges.includes_its_numbers(range, name)
+  }
+}
+
+proof fn pairs_opening(heads: [List<u8>], tails: [List<u8>]) {
+  require tails.size > 0
+  claim has_leading_dash(pairs(heads, tails))
+    == (has_leading_dash(heads) or (heads.has([]) and has_leading_dash(tails)))
+  claim pairs(heads, tails).has([]) == (heads.has([]) and tails.has([]))
+
+  if heads.size > 0 { pairs_opening(heads[..heads.size - 1], tails) }
 }
