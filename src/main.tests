@@ -1,4 +1,5 @@
 // These tests run the real main on a simulated machine.
+import big { Nat }
 import server/scenarios { CommandResult, run_command, start_command }
 import ./model { Piece }
 
@@ -221,6 +222,37 @@ test "a long pattern and an astronomical size are shortened" with scenarios {
       "  {" ".repeat(33)}{"^".repeat(43)}",
       "The full size is at least 9.99 x 10^99 names, before exclusions. --limit sets the limit.",
     ])
+  })
+}
+
+test "a size is shown exactly up to 30 digits, and is never overstated" (drawn: [[(u8, u8)]])
+    with scenarios {
+  // A range's end is a digit and up to 1,016 zeros, so sizes run to thousands of digits.
+  var input = "a b", size = Nat.from_u64(2)
+  for brackets in drawn.first_items(3) {
+    var product = Nat.from_u64(1)
+    input.add(" h")
+    for (digit, zeros) in brackets.first_items(4) {
+      end = Nat.from_u64(10).pow(Int(zeros).pow(2) / 64).mul(Nat.from_u64(1 + digit % 9))
+      input.add("[1-{end},x]")
+      product = product.mul(end.add(Nat.from_u64(1)))
+    }
+
+    size = size.add(product)
+  }
+
+  with_tool(() => {
+    (_, some(rest)) =
+      run_command("-l 1", input).stderr.cut_text("The full size is ") else panic("it's too large")
+    shown = rest.cut_text(" names").0
+    if size.decimal().size <= 30 {
+      expect shown == size.decimal().with_commas()
+    } else {
+      ["at", "least", leading, "x", power] = shown.words().list() else panic("it's a lower bound")
+      exponent = power.trim_prefix("10^").to_int() else panic("it's a power of 10")
+      bound = Nat.parse_decimal(leading.replace(".", "")) else panic("it has three digits")
+      expect exponent >= 30 and bound.mul(Nat.from_u64(10).pow(exponent - 2)).compare(size) <= 0
+    }
   })
 }
 
