@@ -44,4 +44,4 @@
 - With no pattern and a terminal for standard input, the command asks for one and exits with 2.
 - Only the first mistake is reported. Two purposes for standard input come first, then the words of
   `-x`, and then the others.
-- A size of more than 30 digits is shown rounded down.
+- A size of more than 30 digits is shown rounded down to three figures, and to no more than 10^1000.

@@ -64,6 +64,9 @@ you set it, no names are printed.
                   ^^^^^^^
     The full size is 64,000 names, before exclusions. --limit sets the limit.
 
+A size of more than 30 digits is shown as a lower bound. Counting stops at 10^1000, so the time that
+a refusal takes grows about in step with the length of the patterns.
+
 Read the patterns from left to right, counting the names so far. The bracket that's shown is the
 innermost one that's open when the count passes the limit. If the earlier patterns have used up the
 limit exactly, the whole of the next pattern is shown.
@@ -87,8 +90,8 @@ These are proved, from the arguments and the lines of standard input to the name
 - A pattern that's accepted is read as the table above says. A range has the ends and the step that
   you wrote, and its numbers are padded to the width of the first. In an exclusion, it matches only
   numbers with that padding. A choice like `web2-web4` is never read as a name.
-- The size is the number of names before exclusions and repeats, however large. If it's over the
-  limit, no name is printed.
+- If the number of names before exclusions and repeats is over the limit, by however much, no name
+  is printed. The size that's worked out for the error is that number, or 10^1000 if that's less.
 - The error for that blames the innermost bracket that's open when the count passes the limit, which
   is always a bracket with more than one name. A whole pattern is blamed only if the earlier ones
   used up the limit exactly. The column is the bracket's place in its pattern, plus the pattern's
@@ -110,7 +113,8 @@ These are only tested:
 - An error's line number, underline and wording, the size that it shows, and its exact exit code.
 - The options' names, and the default limit.
 - Speed, and which exclusions are expanded. test/large.sh tries a million names, and patterns that
-  are astronomically large. test/exclusions.sh tries long lists of exclusions.
+  are astronomically large. test/refusal.sh checks how a refusal's time grows with the pattern's
+  length, and test/exclusions.sh tries long lists of exclusions.
 
 The whole command is also compared with a slow model, on generated patterns, exclusions, comments
 and limits.

@@ -7,8 +7,12 @@ import ./syntax { Node, Span }
 
 pub type Limit = Int where it >= 1, "has to be at least 1"
 
+// Counting stops here. Each step takes time in proportion to the count's digits, so without a
+// ceiling, the time would grow with the square of a pattern's length.
+const ceiling = Nat.from_u64(10).pow(1000)
+
 pub data TooLarge {
-  total: Nat,
+  total: Nat,      // The size of all the patterns, or the ceiling if that's less.
   pattern: Size,   // The position of the pattern that took the total over the limit.
   bracket: Span?,  // This is none if the earlier patterns left no room for even one name.
 }
@@ -110,9 +114,14 @@ pub spec fn has_bare_range(node: Node) -> Bool {
 pub fn check(patterns: [Node], limit: Limit) {
   claim fails == (exact_total(patterns) > limit)
   claim if fails TooLarge { total, pattern, .. } {
-    total.value() == exact_total(patterns)
+    total.value() == min(exact_total(patterns), ceiling.value())
       and pattern < patterns.size
       and exact_total(patterns[..pattern]) <= limit < exact_total(patterns[..pattern + 1])
+  }
+
+  // The total is never overstated, and it's exact if it has up to 30 digits.
+  claim if fails TooLarge { total, .. } {
+    min(exact_total(patterns), Int(10).power(30)) <= total.value() <= exact_total(patterns)
   }
 
   claim if fails excess { is_to_blame(excess, patterns, limit) }
@@ -135,31 +144,37 @@ pub fn check(patterns: [Node], limit: Limit) {
   }
 }
 
+fn up_to_ceiling(take count: Nat) -> Nat {
+  claim result.value() == min(count.value(), ceiling.value())
+
+  if count.compare(ceiling) > 0 { ceiling } else { count }
+}
+
 fn size_of(node: Node) -> Nat {
-  claim result.value() == exact_size(node)
+  claim result.value() == min(exact_size(node), ceiling.value())
 
   match node {
     :text(_) => Nat.from_u64(1)
-    :range(range) => range.count()
+    :range(range) => up_to_ceiling(range.count())
     :sequence(parts) => product_of_sizes(parts)
     :bracket(_, choices) => sum_of_sizes(choices)
   }
 }
 
 fn product_of_sizes(parts: [Node]) -> Nat {
-  claim result.value() == exact_product(parts, parts.size)
+  claim result.value() == min(exact_product(parts, parts.size), ceiling.value())
 
   var product = Nat.from_u64(1)
-  for part in parts { product = product.mul(size_of(part)) }
+  for part in parts { product = up_to_ceiling(product.mul(size_of(part))) }
 
   product
 }
 
 pub fn sum_of_sizes(choices: [Node]) -> Nat {
-  claim result.value() == exact_total(choices)
+  claim result.value() == min(exact_total(choices), ceiling.value())
 
   var sum = Nat.zero()
-  for choice in choices { sum = sum.add(size_of(choice)) }
+  for choice in choices { sum = up_to_ceiling(sum.add(size_of(choice))) }
 
   sum
 }

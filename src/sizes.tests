@@ -43,3 +43,9 @@ test "a size that would wrap a machine word is exact" {
   expect verdict("[1-9223372036854775807]", Int.max_value()) == "fits"
   expect verdict("[0-9]".repeat(500), 99).starts_with("1{"0".repeat(500)}: [0-9]<[0-9]>[")
 }
+
+test "counting stops at 10^1000, and the blame stays where it was" {
+  expect verdict("[0-9]".repeat(999) + "[1-9]", 99).starts_with("9{"0".repeat(999)}: [0-9]<[0-9]>[")
+  pattern = "[0-9]".repeat(1000) + each("", "[a,b]", "[1-{"9".repeat(2000)}]", " a")
+  expect verdict(pattern, 99).starts_with("1{"0".repeat(1000)}: [0-9]<[0-9]>[")
+}
