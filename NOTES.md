@@ -1,13 +1,9 @@
 # Notes
 
 ## Open questions about the spec
-- Is there a limit if the user sets none? We assume so, 1,000,000, so that a typo gets an error and
-  doesn't fill the memory. `--limit` raises it.
-- Is the limit for each pattern, or for the whole run? We count all of a run's patterns together.
-- Are `WEB1` and `web1` one machine? We assume so, as DNS does, since printing an excluded machine
-  is the worse mistake.
-- Should a name be checked as a hostname? Today `!web1` doesn't exclude `web1.`. We could ignore a
-  final dot.
+- Should arguments that are over the limit be refused before a `-` or `-x -` is read? Today all of
+  the input is read first, so that a mistake in it is reported ahead of the size, as any other
+  mistake is. So behind a slow pipe, "at once" means as soon as the input ends.
 
 ## Rules that must always hold
 1. A name that I excluded is never printed, also when the exclusion came through `-` or `-x -`.
@@ -25,7 +21,7 @@
   dash. Nothing else about it is checked, such as its length. `web1.` isn't `web1`.
 - An argument that starts with a dash and a letter is read as options, unless it comes after `--`.
   So `-web2` gets the error for an unknown option, and `-xen1` means `-x en1`.
-- Of two names that differ only in case, the first is printed, as it was written.
+- Names that differ only in case are one machine. The first is printed, as it was written.
 - A range can't run backward or have a step of 0, and both of its ends have to be able to come out
   as written. So `[08-100]` is fine, and `[1-010]` and `[001-10]` are mistakes.
 - A choice that starts with digits and then `-` or `..`, or is like `a-f` or `web2-web4`, has to be
@@ -33,7 +29,8 @@
   `[1[-]a,2[-]b]`.
 - `[]` is a mistake, and so are a comma outside a bracket and a `!` inside a pattern.
 - Brackets nest up to 1,000 deep, which keeps the stack from overflowing.
-- The limit is from 1 to 2^63 - 1.
+- The limit is 1,000,000 unless it's set, to a number from 1 to 2^63 - 1. It covers all of a run's
+  patterns together.
 - A run that's left with no names succeeds, and so does an exclusion that matches nothing.
 - An argument that's empty, or only a comment, is a list of no patterns, so standard input isn't
   read without a `-`. That doesn't go for `-x`.

@@ -116,6 +116,13 @@ test "an exclusion ignores case, and doesn't ignore padding" with scenarios {
   })
 }
 
+test "a final dot makes another name" with scenarios {
+  with_tool(() => {
+    expect run_command("web1 web1.") == prints("web1 web1.")
+    expect run_command("web1. web2 '!web1' '!web2.'") == prints("web1. web2")
+  })
+}
+
 test "exclusions neither add to the size nor take from it" with scenarios {
   with_tool(() => {
     expect run_command("-l 3 'n[1-3]' '!n[2-{"9".repeat(40)}]'") == prints("n1")
