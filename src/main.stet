@@ -153,8 +153,6 @@ fn read_arguments(arguments: [Text], role: Role, edit wanted: Request) {
 
   claim if succeeds {
     wanted.follows(old wanted, with_input(arguments, input_lines()), role)
-  } by {
-    at_one_dash(arguments, input_lines())
   }
 
   claim if succeeds and arguments.has("-") { last io.Reader.read_line returned none }

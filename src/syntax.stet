@@ -178,7 +178,6 @@ fn parse_bracket(edit input: Scanner) -> Node {
 
   var choices = List<Node>()
   loop {
-    invariant is_in_place(input) and input.text == (old input).text
     invariant is_before_choice(choices, input.text, start + 1, input.offset())
     invariant choices.size > 0 or not input.rest.starts_with("]")
 
@@ -282,10 +281,7 @@ fn Node.opening(self) -> Opening {
     } else {
       :sound
     }
-    :range(range) => {
-      proof range_opening(range)
-      :sound
-    }
+    :range(_) => :sound
     :sequence(parts) => {
       var opening = Opening.empty
       for at, part in parts {

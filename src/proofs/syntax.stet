@@ -141,14 +141,6 @@ proof fn each_choice_is_written(choices: [Node], count: Int, text: [u8], from: I
   }
 }
 
-proof fn range_opening(range: Range) {
-  claim opens_with(names_of(:range(range)), :sound)
-
-  prove every name in names_of(:range(range)) { range.includes(name) } by {
-    ranges.includes_its_numbers(range, name)
-  }
-}
-
 proof fn pairs_opening(heads: [List<u8>], tails: [List<u8>]) {
   require tails.size > 0
   claim has_leading_dash(pairs(heads, tails))
