@@ -116,6 +116,7 @@ fn read_request(options: Options) -> Request {
     )
   }
 
+  // At most one of the three calls read standard input, so each saw all of its own lines.
   prove excluded == with_input(options.exclude, input_lines())
   prove given == with_input(options.patterns, input_lines())
   wanted
@@ -143,6 +144,7 @@ fn check_input_uses(dashes: Int, needs_patterns: Bool) {
   }
 }
 
+// Adds the arguments in order, with standard input in the place of a dash.
 fn read_arguments(arguments: [Text], role: Role, edit wanted: Request) {
   proved require dash_count(arguments) <= 1
   claim fails
