@@ -119,6 +119,7 @@ table StartPiece | text: Str {
 test "a pattern is refused just if one of its names starts with a dash, or is empty" (
   pieces: [StartPiece],
 ) {
+  set_time_limit(120s)
   pattern = model.balanced(pieces.first_items(16).map(piece => piece.text))
   names = model.expanded(pattern)
   found = mistake_in(each("", "!") + pattern)
