@@ -84,9 +84,9 @@ These are proved, from the arguments and the lines of standard input to the name
 - No name is printed that you excluded, by `!` or by `-x`. That includes an exclusion on standard
   input, if there's a `-` or a `-x -` or the patterns come from there. Then no name is printed until
   the input has ended. Otherwise it isn't read.
-- No name is printed that starts with a dash.
 - Every other name that your patterns stand for is printed, once and in the order above, and no
   other name is. A pattern stands for the same names when it's an exclusion.
+- No name is printed that starts with a dash.
 - A pattern that's accepted is read as the table above says. A range has the ends and the step that
   you wrote, and its numbers are padded to the width of the first. In an exclusion, it matches only
   numbers with that padding. A choice like `web2-web4` is never read as a name.
