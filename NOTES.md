@@ -1,9 +1,7 @@
 # Notes
 
 ## Open questions about the spec
-- Should arguments that are over the limit be refused before a `-` or `-x -` is read? Today all of
-  the input is read first, so that a mistake in it is reported ahead of the size, as any other
-  mistake is. So behind a slow pipe, "at once" means as soon as the input ends.
+None.
 
 ## Rules that must always hold
 1. A name that I excluded is never printed, also when the exclusion came through `-` or `-x -`.
@@ -15,6 +13,10 @@
 6. The error for a pattern that's too large points to the bracket that pushed it over.
 7. A mistake in any pattern gets me an error and no names.
 8. No printed name starts with a dash.
+9. Given back to the command, the lines of `--fold` print exactly the names that the run prints
+   without it, spelled and padded the same. They never stand for a name twice.
+10. No folded line stands for a name that I excluded.
+11. After a mistake, or over the limit, no folded line is printed.
 
 ## Other rules
 - A name has only ASCII letters, digits, `-`, `.` and `_`, and can't be empty or start with a
@@ -42,3 +44,9 @@
 - Only the first mistake is reported. Two purposes for standard input come first, then the words of
   `-x`, and then the others.
 - A size of more than 30 digits is shown rounded down to three figures, and to no more than 10^1000.
+- Standard input is read to its end before the size is checked, so that a mistake in it is reported
+  ahead of the size. Behind a slow pipe, "at once" means as soon as the input ends.
+- `--steps` without `--fold` is a mistake in the options, so it's reported before any pattern or
+  standard input is read.
+- Folded lines that are given back count toward the limit as any patterns do. So a run that needed a
+  higher limit may need it again.
