@@ -91,7 +91,7 @@ pub fn parse(text: Str) -> Range {
   Range { first, last, step, width }
 }
 
-fn padded(number: Nat, width: Size) -> Text {
+pub fn padded(number: Nat, width: Size) -> Text {
   claim result == zero_padded(number.value(), width)
 
   proof digits_are_characters(number.decimal().bytes)
