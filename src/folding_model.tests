@@ -1,0 +1,99 @@
+// A slow and obvious version of folding, which follows the rules in README.md one by one. It calls
+// nothing of the real code, and its numbers have to fit in an Int.
+
+// The numbers in each place.
+type Line = List<List<Text>>
+
+pub fn folded(names: [Text]) -> List<Text> {
+  var output = List<Text>()
+  for shape, family in names.group_by(name => taken_apart(name).0) {
+    var lines: List<Line> = family.map(name => taken_apart(name).1.map(number => [number]))
+    for place in reverse 0..shape.count("#") { lines = merged_in(lines, place) }
+    for line in lines.sorted_by(line => line.map(numbers => rank(numbers[0]))) {
+      var text = ""
+      for place, piece in shape.split('#').list() {
+        text.add(piece)
+        if place < line.size { text.add(bracket(line[place])) }
+      }
+
+      output.push(text)
+    }
+  }
+
+  output
+}
+
+// Returns the name with # in place of each number, and the numbers.
+fn taken_apart(name: Str) -> (Text, List<Text>) {
+  var shape = "", numbers = List<Text>()
+  for run in name.bytes.chunks_by(byte => byte.is_digit()) {
+    shape.add(if run[0].is_digit() { "#" } else { run.utf8_lossy() })
+    if run[0].is_digit() { numbers.push(run.utf8_lossy()) }
+  }
+
+  (shape, numbers)
+}
+
+fn merged_in(lines: [Line], place: Int) -> List<Line> {
+  lines.group_by(line => line[..place] + line[place + 1..]).map((_, alike) => {
+    var line = copy alike[0]
+    line[place] = alike.flat_map(each => each[place]).sorted_by(number => rank(number))
+    line
+  })
+}
+
+fn rank(number: Str) -> (Int, Int) { (number.size, whole(number)) }
+
+fn whole(number: Str) -> Int { number.to_int() else panic("the number is small") }
+
+pub fn bracket(numbers: [Text]) -> Text {
+  if numbers.size == 1 { return numbers[0] }
+  var unused = numbers.sorted_by(number => rank(number)), choices = List<Text>()
+  while not unused.is_empty() {
+    first = unused.remove(0)
+    var last = copy first
+    while unused.find((whole(last) + 1).zero_pad(first.size)) is some(at) {
+      last = unused.remove(at)
+    }
+
+    choices.push(if last == first { first } else { "{first}-{last}" })
+  }
+
+  "[{choices.join(",")}]"
+}
+
+// There are few of these, so that generated names often merge. Each # is a number.
+pub table Shape | text: Str {
+  three_places  | "r#-n#.#"
+  two_places    | "#.#"
+  capital       | "R#-n#.#"
+  one_place     | "n#.east"
+  no_number     | "n.east"
+}
+
+const spellings: List<Text> = "8 9 10 09 11 08 12 0 00 99 099 100 14 010".words().map(word => word)
+
+// A name for each way to choose one of the picks in each place.
+pub data Block { shape: Shape, picks: [[u8; 2]; 3] }
+
+// Makes names that differ in more than case. With a small `variety`, they have few numbers.
+pub fn names_from(blocks: [Block], variety: u8) -> List<Text> {
+  count = 2 + Int(variety) % (spellings.size - 1)
+  var names = List<Text>()
+  for block in blocks.first_items(30) {
+    for corner in 0..8 {
+      var name = ""
+      for place, piece in block.shape.text.split('#').list() {
+        if place > 0 {
+          name.add(spellings[Int(block.picks[place - 1][(corner >> (place - 1)) & 1]) % count])
+        }
+
+        name.add(piece)
+      }
+
+      if not names.any(earlier => earlier.equals_no_case_ascii(name)) { names.push(name) }
+    }
+  }
+
+  names
+}
