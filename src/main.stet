@@ -2,7 +2,9 @@
 import cli
 import io
 import ./expansion { all_names, has_in_any_case, has_leading_dash }
+import ./folding
 import ./odometer { Odometer }
+import ./readback { is_one_pattern, names_in, names_in_all }
 import ./request { Refusal, Request, Role, any_covers, has_mistake }
 import ./sieve { Sieve, is_excluded, sifted }
 import ./sizes { Limit }
@@ -21,10 +23,14 @@ data Options {
   patterns: List<Text>,      // with none but exclusions, they're read from standard input
   exclude: List<Text>,       // leave out these names, as !PATTERN does
   limit: Limit = 1_000_000,  // print nothing if there are more than N names before exclusions
+  fold: Bool,                // print patterns that stand for the names, as in web[01-06,08]
 }
 
 Options is cli.Cli {
-  patterns as "PATTERN", exclude as "-x --exclude PATTERN", limit as "-l --limit N"
+  patterns as "PATTERN",
+  exclude as "-x --exclude PATTERN",
+  limit as "-l --limit N",
+  fold as "-f --fold"
 }
 
 // The lines that have been read from standard input.
@@ -196,10 +202,10 @@ fn read_input(role: Role, edit wanted: Request, if_terminal: Str) {
   }
 }
 
-spec fn printed_names() -> [List<u8>] { Console.print.calls.map(call => call.args.t.bytes) }
+spec fn printed_lines() -> [List<u8>] { Console.print.calls.map(call => call.args.t.bytes) }
 
 fn print_names(wanted: Request) {
-  claim printed_names() == sifted(all_names(wanted.patterns), wanted.exclusions)
+  claim printed_lines() == sifted(all_names(wanted.patterns), wanted.exclusions)
   claim before Console.print(line) { not is_excluded(line, wanted.exclusions) }
   claim before Console.print(line) { not line.starts_with("-") }
   claim before Console.print(line) {
@@ -211,14 +217,14 @@ fn print_names(wanted: Request) {
   for at, pattern in wanted.patterns {
     invariant made == all_names(wanted.patterns[..at])
     invariant sieve.has_seen(made, wanted.exclusions)
-    invariant printed_names() == sifted(made, wanted.exclusions)
+    invariant printed_lines() == sifted(made, wanted.exclusions)
     invariant every Console.print(earlier) returned _ { sieve.blocks(earlier) }
 
     for name in Odometer(pattern) {
       invariant made + _rest.remaining() == all_names(wanted.patterns[..at + 1])
       invariant not has_leading_dash(_rest.remaining())
       invariant sieve.has_seen(made, wanted.exclusions)
-      invariant printed_names() == sifted(made, wanted.exclusions)
+      invariant printed_lines() == sifted(made, wanted.exclusions)
       invariant every Console.print(earlier) returned _ { sieve.blocks(earlier) }
 
       prove every other: Text {
@@ -229,6 +235,38 @@ fn print_names(wanted: Request) {
       spec made += [name.bytes]
     }
   }
+}
+
+// The names that `print_names` would print.
+fn kept_names(wanted: Request) -> List<Text> {
+  claim result == sifted(all_names(wanted.patterns), wanted.exclusions)
+
+  var names = List<Text>(), sieve = Sieve(wanted.exclusions, wanted.name_count())
+  for pattern in wanted.patterns {
+    for name in Odometer(pattern) {
+      if sieve.admit(name) { names.push(name) }
+    }
+  }
+
+  names
+}
+
+fn print_folded(wanted: Request) {
+  spec kept = sifted(all_names(wanted.patterns), wanted.exclusions)
+  claim is_permutation(names_in_all(printed_lines()), kept)
+  claim before Console.print(line) {
+    is_one_pattern(line) and every name in names_in(line) { kept.has(name) }
+  }
+
+  names = kept_names(wanted)
+  lines = folding.fold(names)
+  if not readback.is_faithful(lines, names) { panic("the folded lines don't stand for the names") }
+  for line in lines { Console.print(line) }
+}
+
+// The names that have been printed, or that the folded lines stand for.
+spec fn printed_names(options: Options) -> [List<u8>] {
+  if options.fold { names_in_all(printed_lines()) } else { printed_lines() }
 }
 
 fn run(options: Options) {
@@ -250,17 +288,33 @@ fn run(options: Options) {
 
   // No name is printed that the user excluded, however the exclusion was given.
   claim before Console.print(name) {
-    not any_covers(written_exclusions(options, input_lines()), name)
+    options.fold or not any_covers(written_exclusions(options, input_lines()), name)
+  }
+
+  // A folded line can be given back to the command, and stands for no name that the user excluded.
+  claim before Console.print(line) {
+    if options.fold {
+      is_one_pattern(line) and every name in names_in(line) {
+        not any_covers(written_exclusions(options, input_lines()), name)
+      }
+    }
   }
 
   // The next tool can't take a name for an option.
   claim before Console.print(name) { not name.starts_with("-") }
 
-  // The names come out in order, and only their number can get them refused.
+  // The names come out in order, or folded lines stand for those same names in some order. Only
+  // their number can get them refused.
   claim every read_request(_) returned wanted {
     is_as_written(wanted, options)
       and if all_names(wanted.patterns).size <= options.limit {
-        succeeds and printed_names() == sifted(all_names(wanted.patterns), wanted.exclusions)
+        kept = sifted(all_names(wanted.patterns), wanted.exclusions)
+        succeeds
+          and if options.fold {
+            is_permutation(printed_names(options), kept)
+          } else {
+            printed_names(options) == kept
+          }
       } else {
         fails Refusal(:too_large(_))
       }
@@ -269,21 +323,24 @@ fn run(options: Options) {
   // No machine that the user asked for is missed, and no other is named.
   claim if succeeds {
     every name: Text {
-      has_in_any_case(printed_names(), name)
+      has_in_any_case(printed_names(options), name)
         == (any_covers(written_patterns(options, input_lines()), name)
           and not any_covers(written_exclusions(options, input_lines()), name))
     }
   }
 
-  claim printed_names().size <= options.limit
+  // No machine is named twice, even in another case.
+  claim printed_names(options).all_distinct(name => name.lower_ascii())
+
+  claim printed_names(options).size <= options.limit
 
   wanted = read_request(options)
   proof expansion.total_counts_names(wanted.patterns, wanted.patterns.size)
   wanted.check_size(options.limit)
-  print_names(wanted)
+  if options.fold { print_folded(wanted) } else { print_names(wanted) }
 
   prove every name: Text {
-    has_in_any_case(printed_names(), name)
+    has_in_any_case(printed_names(options), name)
       == (any_covers(wanted.pattern_words(), name) and not any_covers(wanted.exclusion_words, name))
   } by {
     sieve.sifted_has(wanted.patterns, wanted.exclusions, name)

@@ -1,6 +1,7 @@
 // These tests run the real main on a simulated machine.
 import big { Nat }
 import server/scenarios { CommandResult, run_command, start_command }
+import ./folding_model { Block }
 import ./model { Piece }
 
 fn with_tool(scene: fn()) { scenarios.run(main, autostart: false, scene) }
@@ -493,5 +494,63 @@ test "damaged input gets names or an error, and never both" (damage: [(u8, u8?)]
     actual = run_command("-l 100", input)
     expect actual.exit_code <= 2
     expect if actual.exit_code == 0 { actual.stderr == "" } else { actual.stdout == "" }
+  })
+}
+
+test "--fold prints patterns for the names" with scenarios {
+  with_tool(() => {
+    expect run_command("-f 'rack[1-4]-node[01-40]' '!rack[2,4]-node07'")
+      == prints("rack[1,3]-node[01-40] rack[2,4]-node[01-06,08-40]")
+    expect run_command(
+      "--fold 'rack[10,1-4]-node[01-40]' '!rack[2,4]-node07' '!rack3-node[02-40]' '!rack10-node40'"
+    ) == prints("rack1-node[01-40] rack[2,4]-node[01-06,08-40] rack3-node01 rack10-node[01-39]")
+    expect run_command("-f 'n[08-11]' 'n[9,8]' n007 n0 'n[099-100]' 'r[1-2]s[1-2]' 'r3s[01-02]'")
+      == prints("n[0,8-11,08-09,007,099-100] r[1-2]s[1-2] r3s[01-02]")
+    expect run_command(
+      "-f 'n[99999999999999999998-100000000000000000003]' '!n100000000000000000002'"
+    ) == prints("n[99999999999999999998-100000000000000000001,100000000000000000003]")
+  })
+}
+
+test "--fold takes the names that are left after standard input, repeats and exclusions"
+    with scenarios {
+  with_tool(() => {
+    list = "web3\ndb\nweb1 WEB4 # web9\nweb2\nWeb1\nweb5.east\nweb7\nweb4\nweb9\nweb11\n"
+    expect run_command("-f", input: list) == prints("web[1-3,7,9,11] db WEB4 web5.east")
+    expect run_command("-f '10.[10,9,2].[0-1].[1-3]' -x -", input: "10.9.1.3\n")
+      == prints("10.[2,10].[0-1].[1-3] 10.9.0.[1-3] 10.9.1.[1-2]")
+    expect run_command("-f a1 b1 a2 '!a1'") == prints("b1 a2")
+    expect run_command(each("-f", "-f a1 '!A1'")) == prints("")
+  })
+}
+
+test "--fold changes nothing about a refusal" with scenarios {
+  (arguments, exit_code) =
+    each(("-l 10 'n[1-11]' '!n1'", u8(1)), ("n1 'n[2-1]'", 2), ("n1 -", 2), ("- -", 2))
+  with_tool(() => {
+    refused = run_command("-f {arguments}", input: "n2\nn[3")
+    expect refused.exit_code == exit_code and refused.stdout == ""
+    expect refused == run_command(arguments, input: "n2\nn[3")
+    if exit_code == 1 { expect refused.stderr.contains("n[1-11]") }
+  })
+}
+
+test "folded lines match the model's, and give back the same names" (
+  wanted: [List<Piece>],
+  unwanted: [List<Piece>],
+  blocks: [Block],
+  variety: u8,
+) with scenarios {
+  // A dot keeps each number short enough for the model.
+  patterns = model.patterns_from(wanted).map(pattern => pattern.replace("[", ".["))
+    + folding_model.names_from(blocks, variety)
+  exclusions = model.patterns_from(unwanted).map(pattern => pattern.replace("[", ".["))
+  input = (patterns + exclusions.map(exclusion => "!{exclusion}")).join("\n")
+  names = model.output(patterns, exclusions).lines().map(name => "{name}")
+  with_tool(() => {
+    folded = run_command("-f", input)
+    expect folded == prints(folding_model.folded(names).join(" "))
+    expect run_command("", input: folded.stdout).stdout.lines().sorted().join(" ")
+      == names.sorted().join(" ")
   })
 }
