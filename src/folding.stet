@@ -4,14 +4,14 @@ import ./brackets
 import ./syntax { digits }
 
 // Returns the folded lines. The names have to be different.
-pub fn fold(names: [Text]) -> List<Text> {
+pub fn fold(names: [Text], has_steps: Bool) -> List<Text> {
   var families = Map<List<u8>, List<Str>>()
   for name in names { families.get_or_insert(family_of(name), []).push(name) }
 
   var lines = List<Text>()
   for _, edit family in families {
     family.sort_with((a, b) => comes_before(a, b))
-    lines.append(lines_of(family))
+    lines.append(lines_of(family, has_steps))
   }
 
   lines
@@ -43,21 +43,24 @@ fn number_at(name: Str, start: Size) -> Str { name[start..name.bytes.skip(start,
 // Folds a run of a family's names, which are in order. Names that differ in one place can't be
 // merged in any later one, so the later places are folded for each of its numbers separately. A
 // place where all of the names agree has nothing to merge, and is passed over.
-fn lines_of(names: [Str]) -> List<Text> {
+fn lines_of(names: [Str], has_steps: Bool) -> List<Text> {
   if names is [only] { return [only] }
   start = first_difference(names[0], names[names.size - 1])
-  merged(names.chunks_by(name => number_at(name, start)).flat_map(run => lines_of(run)), start)
+  runs = names.chunks_by(name => number_at(name, start))
+  merged(runs.flat_map(run => lines_of(run, has_steps)), start, has_steps)
 }
 
 // Merges the lines that are alike except in the number at `start`, and keeps them in order. They
 // all have the same text before it. The same numbers always make the same bracket, so the places
 // after it can be compared as text.
-fn merged(lines: [Text], start: Size) -> List<Text> {
+fn merged(lines: [Text], start: Size, has_steps: Bool) -> List<Text> {
   var numbers_by_rest = Map<Str, List<Str>>()
   for line in lines {
     number = number_at(line, start)
     numbers_by_rest.get_or_insert(line[start + number.size..], []).push(number)
   }
 
-  numbers_by_rest.map((rest, numbers) => "{lines[0][..start]}{brackets.write(numbers)}{rest}")
+  numbers_by_rest.map((rest, numbers) => {
+    "{lines[0][..start]}{brackets.write(numbers, has_steps)}{rest}"
+  })
 }

@@ -1,6 +1,8 @@
 import ./folding_model { Block }
 
-fn folded(names: Str) -> Text { fold(names.words().map(name => "{name}")).join(" ") }
+fn folded(names: Str) -> Text {
+  fold(names.words().map(name => "{name}"), has_steps: false).join(" ")
+}
 
 test "only names that differ in nothing but their numbers are folded" {
   expect folded("") == ""
@@ -32,9 +34,9 @@ test "families come as they first come up, and their lines by their first names"
   expect folded("r1n3.1 r1n20.2 r1n1.3") == "r1n1.3 r1n3.1 r1n20.2"
 }
 
-test "the lines match the model's" (blocks: [Block], variety: u8) {
+test "the lines match the model's" (blocks: [Block], variety: u8, has_steps: Bool) {
   names = folding_model.names_from(blocks, variety)
-  expect fold(names) == folding_model.folded(names)
+  expect fold(names, has_steps) == folding_model.folded(names, has_steps)
 }
 
 test "every set of the corners of a cube is folded as the model folds it" {
@@ -45,6 +47,6 @@ test "every set of the corners of a cube is folded as the model folds it" {
       if ((mask >> at) & 1) == 1 { names.push(corner) }
     }
 
-    expect fold(names) == folding_model.folded(names)
+    expect fold(names, false) == folding_model.folded(names, false)
   }
 }

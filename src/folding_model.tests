@@ -4,7 +4,7 @@
 // The numbers in each place.
 type Line = List<List<Text>>
 
-pub fn folded(names: [Text]) -> List<Text> {
+pub fn folded(names: [Text], has_steps: Bool) -> List<Text> {
   var output = List<Text>()
   for shape, family in names.group_by(name => taken_apart(name).0) {
     var lines: List<Line> = family.map(name => taken_apart(name).1.map(number => [number]))
@@ -13,7 +13,7 @@ pub fn folded(names: [Text]) -> List<Text> {
       var text = ""
       for place, piece in shape.split('#').list() {
         text.add(piece)
-        if place < line.size { text.add(bracket(line[place])) }
+        if place < line.size { text.add(bracket(line[place], has_steps)) }
       }
 
       output.push(text)
@@ -46,7 +46,7 @@ fn rank(number: Str) -> (Int, Int) { (number.size, whole(number)) }
 
 fn whole(number: Str) -> Int { number.to_int() else panic("the number is small") }
 
-pub fn bracket(numbers: [Text]) -> Text {
+pub fn bracket(numbers: [Text], has_steps: Bool) -> Text {
   if numbers.size == 1 { return numbers[0] }
   var unused = numbers.sorted_by(number => rank(number)), choices = List<Text>()
   while not unused.is_empty() {
@@ -59,7 +59,23 @@ pub fn bracket(numbers: [Text]) -> Text {
     choices.push(if last == first { first } else { "{first}-{last}" })
   }
 
-  "[{choices.join(",")}]"
+  "[{(if has_steps { stepped(choices) } else { choices }).join(",")}]"
+}
+
+// Tries each stepped range that could start the list, from the longest down.
+fn stepped(choices: [Text]) -> List<Text> {
+  if choices.is_empty() { return [] }
+  for count in reverse 3..choices.size + 1 {
+    run = choices[..count]
+    if run.any(choice => choice.has('-')) { continue }
+    step = whole(run[1]) - whole(run[0])
+    given = List.filled_by(count, at => (whole(run[0]) + at * step).zero_pad(run[0].size))
+    if step > 0 and given == run {
+      return ["{run[0]}-{run[count - 1]}/{step}"] + stepped(choices[count..])
+    }
+  }
+
+  [choices[0]] + stepped(choices[1..])
 }
 
 // There are few of these, so that generated names often merge. Each # is a number.

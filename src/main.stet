@@ -24,7 +24,8 @@ data Options {
   exclude: List<Text>,       // leave out these names, as !PATTERN does
   limit: Limit = 1_000_000,  // print nothing if there are more than N names before exclusions
   fold: Bool,                // print patterns that stand for the names, as in web[01-06,08]
-}
+  steps: Bool,               // with --fold, use steps too, as in web[01-19/2]
+} where fold or not steps, "--steps needs --fold"
 
 Options is cli.Cli {
   patterns as "PATTERN",
@@ -251,7 +252,7 @@ fn kept_names(wanted: Request) -> List<Text> {
   names
 }
 
-fn print_folded(wanted: Request) {
+fn print_folded(wanted: Request, has_steps: Bool) {
   spec kept = sifted(all_names(wanted.patterns), wanted.exclusions)
   claim is_permutation(names_in_all(printed_lines()), kept)
   claim before Console.print(line) {
@@ -259,7 +260,7 @@ fn print_folded(wanted: Request) {
   }
 
   names = kept_names(wanted)
-  lines = folding.fold(names)
+  lines = folding.fold(names, has_steps)
   if not readback.is_faithful(lines, names) { panic("the folded lines don't stand for the names") }
   for line in lines { Console.print(line) }
 }
@@ -337,7 +338,7 @@ fn run(options: Options) {
   wanted = read_request(options)
   proof expansion.total_counts_names(wanted.patterns, wanted.patterns.size)
   wanted.check_size(options.limit)
-  if options.fold { print_folded(wanted) } else { print_names(wanted) }
+  if options.fold { print_folded(wanted, options.steps) } else { print_names(wanted) }
 
   prove every name: Text {
     has_in_any_case(printed_names(options), name)

@@ -535,11 +535,27 @@ test "--fold changes nothing about a refusal" with scenarios {
   })
 }
 
+test "there are steps only with --steps, which needs --fold" with scenarios {
+  with_tool(() => {
+    expect run_command("-f 'n[1-9/2]'") == prints("n[1,3,5,7,9]")
+    expect run_command(
+      "--fold --steps 'web[01-20/2].[east,west]' '!web07.west' 'n[5,07,09,11,20,21,30,40]'"
+    ) == prints("web[01-19/2].east web[01-05/2,09-19/2].west n[5,07-11/2,20-21,30,40]")
+
+    refused = run_command(each("--steps 'n[1-9/2]'", "--steps", "--steps -l 1 a b", "--steps 'n['"))
+    expect refused.exit_code == 2 and refused.stdout == "" and refused.stderr.contains("--fold")
+
+    help = run_command("--help").stdout
+    expect help.contains("-f, --fold") and help.contains("--steps")
+  })
+}
+
 test "folded lines match the model's, and give back the same names" (
   wanted: [List<Piece>],
   unwanted: [List<Piece>],
   blocks: [Block],
   variety: u8,
+  has_steps: Bool,
 ) with scenarios {
   // A dot keeps each number short enough for the model.
   patterns = model.patterns_from(wanted).map(pattern => pattern.replace("[", ".["))
@@ -548,8 +564,8 @@ test "folded lines match the model's, and give back the same names" (
   input = (patterns + exclusions.map(exclusion => "!{exclusion}")).join("\n")
   names = model.output(patterns, exclusions).lines().map(name => "{name}")
   with_tool(() => {
-    folded = run_command("-f", input)
-    expect folded == prints(folding_model.folded(names).join(" "))
+    folded = run_command(if has_steps { "-f --steps" } else { "-f" }, input)
+    expect folded == prints(folding_model.folded(names, has_steps).join(" "))
     expect run_command("", input: folded.stdout).stdout.lines().sorted().join(" ")
       == names.sorted().join(" ")
   })

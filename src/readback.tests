@@ -21,7 +21,7 @@ test "each line has to be one pattern" {
   expect not accepts(each("web[1-2] db07", "web[1-2]\n!db07", "web[1-2]\n\ndb07", "web[1-2\ndb07"))
 }
 
-test "folded lines are accepted" (blocks: [Block], variety: u8) {
+test "folded lines are accepted" (blocks: [Block], variety: u8, has_steps: Bool) {
   names = folding_model.names_from(blocks, variety)
-  expect is_faithful(folding.fold(names), names)
+  expect is_faithful(folding.fold(names, has_steps), names)
 }
