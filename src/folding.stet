@@ -10,7 +10,7 @@ pub fn fold(names: [Text], has_steps: Bool) -> List<Text> {
 
   var lines = List<Text>()
   for _, edit family in families {
-    family.sort_with((a, b) => comes_before(a, b))
+    family.sort_by(name => sort_key(name))
     lines.append(lines_of(family, has_steps))
   }
 
@@ -20,6 +20,7 @@ pub fn fold(names: [Text], has_steps: Bool) -> List<Text> {
 // The name with a 0 in place of each number.
 fn family_of(name: Str) -> List<u8> {
   var family = List<u8>()
+  family.reserve(name.size)
   for byte in name.bytes {
     if not byte.is_digit() { family.push(byte) } else if family.last() != '0' { family.push('0') }
   }
@@ -27,12 +28,19 @@ fn family_of(name: Str) -> List<u8> {
   family
 }
 
-// Compares two names of a family by their numbers from the left. A number with fewer digits comes
-// first.
-fn comes_before(a: Str, b: Str) -> Bool {
-  start = first_difference(a, b)
-  (a_number, b_number) = (number_at(a, start), number_at(b, start))
-  (a_number.size, a_number) < (b_number.size, b_number)
+// Puts a family's names in order by their numbers from the left. Each number gets a colon in front
+// for each of its digits. A colon sorts after any digit, so a number with fewer digits comes first.
+fn sort_key(name: Str) -> List<u8> {
+  var key = List<u8>(), at = 0
+  key.reserve(2 * name.size)
+  while at < name.size {
+    number = number_at(name, at)
+    key.grow_by(number.size, ':')
+    key.extend(number)
+    at += number.size + 1
+  }
+
+  key
 }
 
 // Where the first number starts in which two names of a family differ.
@@ -53,13 +61,15 @@ fn lines_of(names: [Str], has_steps: Bool) -> List<Text> {
 // Merges the lines that are alike except in the number at `start`, and keeps them in order. They
 // all have the same text before it. The same numbers always make the same bracket, so the places
 // after it can be compared as text.
-fn merged(lines: [Text], start: Size, has_steps: Bool) -> List<Text> {
+fn merged(take lines: List<Text>, start: Size, has_steps: Bool) -> List<Text> {
   var numbers_by_rest = Map<Str, List<Str>>()
   for line in lines {
     number = number_at(line, start)
     numbers_by_rest.get_or_insert(line[start + number.size..], []).push(number)
   }
 
+  // Often nothing merges, and then it's quicker not to write the lines again.
+  if numbers_by_rest.size == lines.size { return lines }
   numbers_by_rest.map((rest, numbers) => {
     "{lines[0][..start]}{brackets.write(numbers, has_steps)}{rest}"
   })
