@@ -242,9 +242,21 @@ fn print_names(wanted: Request) {
 fn kept_names(wanted: Request) -> List<Text> {
   claim result == sifted(all_names(wanted.patterns), wanted.exclusions)
 
+  spec var made = List<List<u8>>()
   var names = List<Text>(), sieve = Sieve(wanted.exclusions, wanted.name_count())
-  for pattern in wanted.patterns {
+  for at, pattern in wanted.patterns {
+    invariant made == all_names(wanted.patterns[..at])
+    invariant sieve.has_seen(made, wanted.exclusions) and names == sifted(made, wanted.exclusions)
+
     for name in Odometer(pattern) {
+      invariant made + _rest.remaining() == all_names(wanted.patterns[..at + 1])
+      invariant sieve.has_seen(made, wanted.exclusions) and names == sifted(made, wanted.exclusions)
+
+      prove every other: Text {
+        other.equals_no_case_ascii(name) == (other.lower_ascii() == name.lower_ascii())
+      }
+
+      spec made += [name.bytes]
       if sieve.admit(name) { names.push(name) }
     }
   }
@@ -252,16 +264,33 @@ fn kept_names(wanted: Request) -> List<Text> {
   names
 }
 
+// Whether the folded line stands for no name that these exclusions cover.
+spec fn spares(line: [u8], exclusion_words: [List<u8>]) -> Bool {
+  opaque
+
+  every name in names_in(line) { not any_covers(exclusion_words, name) }
+}
+
 fn print_folded(wanted: Request, has_steps: Bool) {
   spec kept = sifted(all_names(wanted.patterns), wanted.exclusions)
   claim is_permutation(names_in_all(printed_lines()), kept)
   claim before Console.print(line) {
-    is_one_pattern(line) and every name in names_in(line) { kept.has(name) }
+    is_one_pattern(line) and spares(line, wanted.exclusion_words)
+  }
+
+  proof sieve.sifted_is_clean(all_names(wanted.patterns), wanted.exclusions)
+  prove every name in kept { not any_covers(wanted.exclusion_words, name) } by {
+    request.covers_as_parsed(wanted.exclusion_words, wanted.exclusions, name)
   }
 
   names = kept_names(wanted)
   lines = folding.fold(names, has_steps)
   if not readback.is_faithful(lines, names) { panic("the folded lines don't stand for the names") }
+  prove every line in lines {
+    every name in names_in(line) { kept.has(name) }
+  }
+
+  prove every line in lines { spares(line, wanted.exclusion_words) }
   for line in lines { Console.print(line) }
 }
 
@@ -295,9 +324,7 @@ fn run(options: Options) {
   // A folded line can be given back to the command, and stands for no name that the user excluded.
   claim before Console.print(line) {
     if options.fold {
-      is_one_pattern(line) and every name in names_in(line) {
-        not any_covers(written_exclusions(options, input_lines()), name)
-      }
+      is_one_pattern(line) and spares(line, written_exclusions(options, input_lines()))
     }
   }
 
@@ -338,7 +365,14 @@ fn run(options: Options) {
   wanted = read_request(options)
   proof expansion.total_counts_names(wanted.patterns, wanted.patterns.size)
   wanted.check_size(options.limit)
+
+  spec kept = sifted(all_names(wanted.patterns), wanted.exclusions)
+  proof sieve.sifted_is_clean(all_names(wanted.patterns), wanted.exclusions)
+
   if options.fold { print_folded(wanted, options.steps) } else { print_names(wanted) }
+
+  prove is_permutation(printed_names(options), kept)
+  prove printed_names(options).all_distinct(name => name.lower_ascii())
 
   prove every name: Text {
     has_in_any_case(printed_names(options), name)

@@ -37,14 +37,29 @@ pub fn is_faithful(lines: [Text], names: [Text]) -> Bool {
 
   var missing = Set.of(names)
   if missing.size < names.size { return false }
-  for line in lines {
+  spec var made = List<List<u8>>()
+  for at, line in lines {
+    invariant made == names_in_all(lines[..at])
+    invariant are_crossed_off(made, missing, names)
+
     [word] = words.outside_comments(line) else return false
     if word.text != line or line.starts_with("!") or line.starts_with("-") { return false }
     pattern = syntax.parse(line) catch _ { return false }
     for name in Odometer(pattern) {
+      invariant made + _rest.remaining() == names_in_all(lines[..at + 1])
+      invariant are_crossed_off(made, missing, names)
+
       if not missing.swap_remove(name) { return false }
+      spec made += [name.bytes]
     }
   }
 
   missing.is_empty()
+}
+
+// Whether the names that were made and those that are missing are all of the names between them.
+spec fn are_crossed_off(made: [List<u8>], missing: Set<Text>, names: [List<u8>]) -> Bool {
+  every name: Text {
+    made.count_of(name.bytes) + Int(missing.has(name)) == names.count_of(name.bytes)
+  } and every name in made { names.has(name) }
 }

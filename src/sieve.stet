@@ -118,6 +118,22 @@ pub proof fn sifted_has(patterns: [Node], exclusions: [Node], name: [u8]) {
   }
 }
 
+// Sifting leaves no name that's excluded, and no machine twice.
+pub proof fn sifted_is_clean(names: [List<u8>], exclusions: [Node]) {
+  claim every name in sifted(names, exclusions) {
+    names.has(name) and not is_excluded(name, exclusions)
+  }
+
+  claim sifted(names, exclusions).all_distinct(name => name.lower_ascii())
+
+  if names.last() is some(last) {
+    sifted_is_clean(names[..names.size - 1], exclusions)
+    prove every name in names {
+      last.equals_no_case_ascii(name) == (last.lower_ascii() == name.lower_ascii())
+    }
+  }
+}
+
 proof fn only_exclusions_drop(names: [List<u8>], exclusions: [Node], name: [u8]) {
   claim has_in_any_case(sifted(names, exclusions), name)
     == (has_in_any_case(names, name) and not is_excluded(name, exclusions))
