@@ -1,6 +1,6 @@
 # hostrange
 
-Expands compact patterns into hostnames, one per line.
+Expands compact patterns into hostnames, one per line, or folds those names back into patterns.
 
     $ hostrange 'web[01-05/2].[east,west]' '!web03.east'
     web01.east
@@ -11,7 +11,7 @@ Expands compact patterns into hostnames, one per line.
 
 Build it with `stet release -o out/hostrange`, and run it as
 
-    hostrange [--limit N] [--exclude PATTERN]... [PATTERN...]
+    hostrange [--limit N] [--exclude PATTERN]... [--fold [--steps]] [PATTERN...]
 
 Put patterns in single quotes, to keep the shell away from `[` and `!`. If the arguments are only
 exclusions, or there are none, patterns are read from standard input. Otherwise it's read only if
@@ -52,6 +52,37 @@ An exclusion, written `!PATTERN` or `-x PATTERN`, applies to every pattern in th
 stands. It can be of any size, and doesn't count toward the limit. To exclude the hosts in a file,
 run `hostrange 'web[1-99]' -x - < down.txt`.
 
+## Folding
+
+`--fold` (`-f`) takes the names that the run would have printed, and prints patterns for them
+instead, one per line. To fold a list, run `hostrange -f < failed.txt`.
+
+    $ hostrange -f 'rack[1-4]-node[01-40]' '!rack[2,4]-node07'
+    rack[1,3]-node[01-40]
+    rack[2,4]-node[01-06,08-40]
+
+Given back to the command, the lines print those same names, though perhaps in another order. The
+form is fixed, so that you can compare one run with another. It isn't always the shortest possible.
+- **Families.** A number is a whole run of digits, and names that differ only in their numbers are a
+  family. Case counts here, so `WEB1 web2 web3` gives `WEB1` and `web[2-3]`. Only numbers fold, so
+  `n1.east` and `n1.west` stay apart.
+- **Lines.** A family starts with a line for each name. Lines that are alike except in the last
+  number's place are merged, and then the same is done for each earlier place, once. Lines are alike
+  in a place if they have exactly the same numbers there, padding included.
+- **Brackets.** A place with one number has no bracket. Otherwise its numbers are ordered by how
+  many digits they have, and then by value. The first unused one starts a range, which goes on while
+  the next number up, padded to the first one's width, is there and unused. So 8, 9, 08, 09 and 10
+  give `[8-10,08-09]`.
+- **Steps.** There are none unless you add `--steps`, which is a mistake without `--fold`. Then
+  three or more lone numbers in a row that one stepped range gives are written as that range,
+  working from the left and making each as long as it can be. So `[1,3,5-6,10,20,30,40,45,50]`
+  becomes `[1,3,5-6,10-40/10,45,50]`.
+- **Order.** Families come in the order in which each would first have been printed. A family's
+  lines are ordered by their first names, comparing the numbers from the left in the order above.
+
+A million names fold in a few seconds. They're all kept in memory, at up to about 500 bytes for a
+short one, and nothing is printed until they've been folded.
+
 ## The limit
 
 The size is the number of names in all the patterns, before exclusions and repeats are taken out.
@@ -80,7 +111,8 @@ option or for unreadable input, and 101 if the output couldn't be written.
 
 ## What's proved, and what's tested
 
-These are proved, from the arguments and the lines of standard input to the names that are printed:
+These are proved, from the arguments and the lines of standard input to the names that are printed.
+With `--fold`, those are the names that the lines stand for, and their order isn't covered.
 - No name is printed that you excluded, by `!` or by `-x`. That includes an exclusion on standard
   input, if there's a `-` or a `-x -` or the patterns come from there. Then no name is printed until
   the input has ended. Otherwise it isn't read.
@@ -100,18 +132,26 @@ These are proved, from the arguments and the lines of standard input to the name
   run is refused only for that, for its size, or because standard input has two purposes, is a
   terminal or can't be read. A refused run doesn't exit with 0.
 
+With `--fold`, the rules on which names are printed hold because they're checked on every run. Before
+anything is printed, the lines are read back with the command's own parser. It's proved that this
+check passes only if each line is one valid pattern, and together they stand for exactly the names
+that the run prints without `--fold`, each once and spelled the same. If it failed, the command
+would crash with 101 and print no lines. That it never fails is only tested.
+
 The proofs start from what Stet's library gives for the options and for each line of input, and end
 where a name is handed to it to print. They say nothing of time or memory, or of a run that crashes
-or never ends, except that it hasn't printed an excluded or repeated name, or any name after a
-mistake or over the limit. The depth of nesting is checked at run time, and so are indexes and
-arithmetic where the compiler can't see that they're safe.
+or never ends, except that it hasn't printed an excluded name, any name after a mistake or over the
+limit, or, without `--fold`, a repeated name. The depth of nesting is checked at run time, and so
+are indexes and arithmetic where the compiler can't see that they're safe.
 
 These are only tested:
 - Which texts the parser refuses, apart from a range's own rules. It's compared with a model on
   every text of up to six of the characters `a1-[],`, on every choice of up to nine of `a1-`, and
   on generated patterns.
 - An error's line number, underline and wording, the size that it shows, and its exact exit code.
-- The options' names, and the default limit.
+- The options' names, the default limit, and that `--steps` needs `--fold`.
+- The form and the order of folded lines. They're compared with a model that follows the rules
+  above, and test/fold.sh folds a million names.
 - Speed, and which exclusions are expanded. test/large.sh tries a million names, and patterns that
   are astronomically large. test/refusal.sh checks how a refusal's time grows with the pattern's
   length, and test/exclusions.sh tries long lists of exclusions.
