@@ -126,12 +126,7 @@ pub proof fn sifted_is_clean(names: [List<u8>], exclusions: [Node]) {
 
   claim sifted(names, exclusions).all_distinct(name => name.lower_ascii())
 
-  if names.last() is some(last) {
-    sifted_is_clean(names[..names.size - 1], exclusions)
-    prove every name in names {
-      last.equals_no_case_ascii(name) == (last.lower_ascii() == name.lower_ascii())
-    }
-  }
+  if names.last() is some(last) { sifted_is_clean(names[..names.size - 1], exclusions) }
 }
 
 proof fn only_exclusions_drop(names: [List<u8>], exclusions: [Node], name: [u8]) {
