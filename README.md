@@ -80,8 +80,8 @@ form is fixed, so that you can compare one run with another. It isn't always the
 - **Order.** Families come in the order in which each would first have been printed. A family's
   lines are ordered by their first names, comparing the numbers from the left in the order above.
 
-A million names fold in a few seconds. They're all kept in memory, at up to about 500 bytes for a
-short one, and nothing is printed until they've been folded.
+A million names fold in a few seconds. They're all kept in memory, at about 500 bytes for a short
+one, and nothing is printed until they've been folded.
 
 ## The limit
 

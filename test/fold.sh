@@ -44,6 +44,8 @@ echo "n$power n$nines" | fold_names --steps > out
 echo "n[$nines-$power]" | cmp - out
 
 echo "a thousand names that each differ from the next in another place"
-for place in $(seq 0 999); do echo "$(repeat a1 "$place")a2$(repeat a1 $((999 - place)))"; done > names
+for place in $(seq 0 999); do
+  echo "$(repeat a1 "$place")a2$(repeat a1 $((999 - place)))"
+done > names
 fold_names < names > out
 tac names | cmp - out
