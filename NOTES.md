@@ -1,12 +1,20 @@
 # Notes
 
 ## Open questions about the spec
-None.
+- With `--short`, should an exclusion with no domain remove a short name? The ticket doesn't say.
+  For now it does, as rule 1 requires: `-s 'n[1-2].east' '!n1'` prints only `n2`. Without `--short`,
+  `!n1` doesn't match `n1.east`.
+- With `--short`, should excluding one full name remove a short name that another one shares? For
+  now it doesn't, as rule 2 requires: `-s 'n1.[east,west]' '!n1.east'` prints `n1`, for `n1.west`.
+  A tool that takes `n1` to mean `n1.east` would then reach the excluded machine.
 
 ## Rules that must always hold
 1. A name that I excluded is never printed, also when the exclusion came through `-` or `-x -`.
-2. Every other name that my patterns stand for is printed, and nothing else is.
-3. No name is printed twice, and the same patterns always give the same order.
+   With `--short`, a name is left out if I excluded either its full name or its short one.
+2. Every other name that my patterns stand for is printed, and nothing else is. With `--short`, it's
+   printed as its short name.
+3. No name is printed twice, even if it's short for several, and the same patterns always give the
+   same order.
 4. Zero padding comes out as I wrote it, and `web007` is never taken for `web7`.
 5. If my patterns are over the limit, I get no names, and I'm told at once, however large they are.
    If they're within it, they aren't refused for their size.
@@ -17,6 +25,8 @@ None.
    without it, spelled and padded the same. They never stand for a name twice.
 10. No folded line stands for a name that I excluded.
 11. After a mistake, or over the limit, no folded line is printed.
+12. What `--short` leaves of a name is spelled and padded as I wrote it.
+13. An address is never cut, and no empty line is printed.
 
 ## Other rules
 - A name has only ASCII letters, digits, `-`, `.` and `_`, and can't be empty or start with a
@@ -50,3 +60,7 @@ None.
   standard input is read.
 - Folded lines that are given back count toward the limit as any patterns do. So a run that needed a
   higher limit may need it again.
+- A short name that several names share takes the place and the spelling of the first of them that
+  isn't excluded. Each of them counts toward the limit.
+- An exclusion is never cut, so with `--short`, `!n1.west` doesn't remove `n1` or `n1.east`.
+- Only a whole name can be an address, so `--short` cuts `10.0.0.7.example` to `10`.
