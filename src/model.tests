@@ -99,6 +99,14 @@ pub fn output(patterns: [Text], exclusions: [Text]) -> Text {
   names.map(name => "{name}\n").join("")
 }
 
+// Drops the last character for as long as there's a dot.
+pub fn short(name: Str) -> Text {
+  if name[0] == '.' or name.replace(".", "").bytes.all(byte => byte.is_digit()) { return name }
+  var left = "{name}"
+  while left.has('.') { _ = left.pop() }
+  left
+}
+
 // Returns the line, the column and the kind of thing that takes the count over the limit, if any
 // does. It expands longer and longer beginnings of the patterns, until one has too many names.
 pub fn blame(patterns: [Text], limit: Int) -> (Int, Int, Str)? {
