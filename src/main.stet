@@ -23,6 +23,7 @@ data Options {
   patterns: List<Text>,      // with none but exclusions, they're read from standard input
   exclude: List<Text>,       // leave out these names, as !PATTERN does
   limit: Limit = 1_000_000,  // print nothing if there are more than N names before exclusions
+  short: Bool,               // print names without their domains, as in web07; addresses stay whole
   fold: Bool,                // print patterns that stand for the names, as in web[01-06,08]
   steps: Bool,               // with --fold, use steps too, as in web[01-19/2]
 } where fold or not steps, "--steps needs --fold"
@@ -31,6 +32,7 @@ Options is cli.Cli {
   patterns as "PATTERN",
   exclude as "-x --exclude PATTERN",
   limit as "-l --limit N",
+  short as "-s --short",
   fold as "-f --fold"
 }
 
@@ -205,7 +207,7 @@ fn read_input(role: Role, edit wanted: Request, if_terminal: Str) {
 
 spec fn printed_lines() -> [List<u8>] { Console.print.calls.map(call => call.args.t.bytes) }
 
-fn print_names(wanted: Request) {
+fn print_names(wanted: Request, is_short: Bool) {
   claim printed_lines() == sifted(all_names(wanted.patterns), wanted.exclusions)
   claim before Console.print(line) { not is_excluded(line, wanted.exclusions) }
   claim before Console.print(line) { not line.starts_with("-") }
@@ -232,14 +234,14 @@ fn print_names(wanted: Request) {
         other.equals_no_case_ascii(name) == (other.lower_ascii() == name.lower_ascii())
       }
 
-      if sieve.admit(name) { Console.print(name) }
       spec made += [name.bytes]
+      if sieve.sift(name, is_short) is some(shown) { Console.print(shown) }
     }
   }
 }
 
 // The names that `print_names` would print.
-fn kept_names(wanted: Request) -> List<Text> {
+fn kept_names(wanted: Request, is_short: Bool) -> List<Text> {
   claim result == sifted(all_names(wanted.patterns), wanted.exclusions)
 
   spec var made = List<List<u8>>()
@@ -257,7 +259,7 @@ fn kept_names(wanted: Request) -> List<Text> {
       }
 
       spec made += [name.bytes]
-      if sieve.admit(name) { names.push(name) }
+      if sieve.sift(name, is_short) is some(shown) { names.push(shown) }
     }
   }
 
@@ -271,7 +273,7 @@ spec fn spares(line: [u8], exclusion_words: [List<u8>]) -> Bool {
   every name in names_in(line) { not any_covers(exclusion_words, name) }
 }
 
-fn print_folded(wanted: Request, has_steps: Bool) {
+fn print_folded(wanted: Request, is_short: Bool, has_steps: Bool) {
   spec kept = sifted(all_names(wanted.patterns), wanted.exclusions)
   claim is_permutation(names_in_all(printed_lines()), kept)
   claim before Console.print(line) {
@@ -283,7 +285,7 @@ fn print_folded(wanted: Request, has_steps: Bool) {
     request.covers_as_parsed(wanted.exclusion_words, wanted.exclusions, name)
   }
 
-  names = kept_names(wanted)
+  names = kept_names(wanted, is_short)
   lines = folding.fold(names, has_steps)
   if not readback.is_faithful(lines, names) { panic("the folded lines don't stand for the names") }
   prove every line in lines {
@@ -369,7 +371,11 @@ fn run(options: Options) {
   spec kept = sifted(all_names(wanted.patterns), wanted.exclusions)
   proof sieve.sifted_is_clean(all_names(wanted.patterns), wanted.exclusions)
 
-  if options.fold { print_folded(wanted, options.steps) } else { print_names(wanted) }
+  if options.fold {
+    print_folded(wanted, options.short, options.steps)
+  } else {
+    print_names(wanted, options.short)
+  }
 
   prove is_permutation(printed_names(options), kept)
   prove printed_names(options).all_distinct(name => name.lower_ascii())

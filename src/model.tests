@@ -17,6 +17,18 @@ pub table Piece | text: Str {
   two_choices   | "[1,"
 }
 
+pub table Label | text: Str {
+  letter        | "a"
+  capital       | "A"
+  number        | "1"
+  numbers       | "[1-2,01]"
+  hosts         | "a[1-3]"
+  inner_dot     | "[A1.a,a2]"
+  outer_dots    | "[,.]a[,.]"
+}
+
+pub type Dotted = (Label, Label?, Label?)
+
 // Makes a valid pattern.
 pub fn pattern_from(pieces: [Piece]) -> Text { "h" + balanced(pieces.map(piece => piece.text)) }
 
@@ -37,6 +49,14 @@ pub fn patterns_from(drawn: [List<Piece>]) -> List<Text> {
     var count = min(pieces.size, 16)
     while pieces[..count].count(piece => piece.text.has('-')) > 3 { count -= 1 }
     pattern_from(pieces[..count])
+  })
+}
+
+// Makes patterns with dots. There are few labels, so that names often share a short name, and an
+// exclusion often matches a full name or a short one.
+pub fn dotted_from(drawn: [Dotted]) -> List<Text> {
+  drawn.first_items(6).map(((first, second, third)) => {
+    [first, second, third].filter_map(label => label?.text).join(".")
   })
 }
 
@@ -88,10 +108,12 @@ fn spelled_out(choice: Str) -> List<Text> {
 
 fn whole(digits: Str) -> Int { digits.to_int() else panic("the pattern is valid") }
 
-pub fn output(patterns: [Text], exclusions: [Text]) -> Text {
+pub fn output(patterns: [Text], exclusions: [Text], is_short: Bool = false) -> Text {
   excluded = exclusions.flat_map(exclusion => expanded(exclusion.lower_ascii()))
   var names = List<Text>()
-  for name in patterns.flat_map(pattern => expanded(pattern)) {
+  for full in patterns.flat_map(pattern => expanded(pattern)) {
+    if excluded.has(full.lower_ascii()) { continue }
+    name = if is_short { short(full) } else { full }
     is_repeat = names.any(earlier => earlier.lower_ascii() == name.lower_ascii())
     if not is_repeat and not excluded.has(name.lower_ascii()) { names.push(name) }
   }

@@ -3,6 +3,7 @@ import ./expansion { all_names, has_in_any_case, names_of }
 import ./listing
 import ./matching
 import ./odometer { Odometer }
+import ./shortening { shorten }
 import ./syntax { Node }
 
 pub type Sieve {
@@ -87,8 +88,21 @@ fn add_names(exclusion: Node, edit spent: Set<Text>) {
   }
 }
 
+// Returns what to print for the name, if anything. A short name has to get through as well as its
+// full name, since it may be a repeat or be excluded itself.
+pub fn Sieve.sift(edit self, take name: Text, is_short: Bool) -> Text? {
+  if is_short and @would_refuse(name) { return none }
+  shown: Text = if is_short { shorten(name) } else { name }
+  if @admit(shown) { shown } else { none }
+}
+
+fn Sieve.would_refuse(self, name: Str) -> Bool {
+  key = name.lower_ascii()
+  @spent.has(key) or @exclusions.any(exclusion => matching.matches(exclusion, key))
+}
+
 // Returns true the first time that it's given a name, unless that name is excluded.
-pub fn Sieve.admit(edit self, name: Str) -> Bool {
+fn Sieve.admit(edit self, name: Str) -> Bool {
   claim result == not (old self).blocks(name)
   claim every other: Text {
     @blocks(other) == ((old self).blocks(other) or other.lower_ascii() == name.lower_ascii())

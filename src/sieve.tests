@@ -1,18 +1,21 @@
-import ./model { Piece }
+import ./model { Dotted, Piece }
 import ./syntax
 
 // The number of names decides which exclusions are expanded, and which are matched.
 test "the same names get through however the exclusions are kept" (
   wanted: [List<Piece>],
   unwanted: [List<Piece>],
+  wanted_dotted: [Dotted],
+  unwanted_dotted: [Dotted],
+  is_short: Bool,
 ) {
-  exclusions = model.patterns_from(unwanted)
-  patterns = model.patterns_from(wanted) + exclusions
+  exclusions = model.patterns_from(unwanted) + model.dotted_from(unwanted_dotted)
+  patterns = model.patterns_from(wanted) + model.dotted_from(wanted_dotted) + exclusions
   var sieve = Sieve(exclusions.map(text => syntax.parse(text)), name_count: each(0, 30, 1_000_000))
   var output = ""
   for name in patterns.flat_map(pattern => model.expanded(pattern)) {
-    if sieve.admit(name) { output.add("{name}\n") }
+    if sieve.sift(name, is_short) is some(shown) { output.add("{shown}\n") }
   }
 
-  expect output == model.output(patterns, exclusions)
+  expect output == model.output(patterns, exclusions, is_short)
 }
