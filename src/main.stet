@@ -6,7 +6,8 @@ import ./folding
 import ./odometer { Odometer }
 import ./readback { is_one_pattern, names_in, names_in_all }
 import ./request { Refusal, Request, Role, any_covers, has_mistake }
-import ./sieve { Sieve, is_excluded, sifted }
+import ./shortening { short_of }
+import ./sieve { Sieve, is_excluded, is_wanted_short, offered, one_more_name, passed }
 import ./sizes { Limit }
 import ./words { exclusions_in_all, patterns_in_all, words_in_all }
 
@@ -208,9 +209,9 @@ fn read_input(role: Role, edit wanted: Request, if_terminal: Str) {
 spec fn printed_lines() -> [List<u8>] { Console.print.calls.map(call => call.args.t.bytes) }
 
 fn print_names(wanted: Request, is_short: Bool) {
-  claim printed_lines() == sifted(all_names(wanted.patterns), wanted.exclusions)
+  claim printed_lines() == passed(all_names(wanted.patterns), wanted.exclusions, is_short)
   claim before Console.print(line) { not is_excluded(line, wanted.exclusions) }
-  claim before Console.print(line) { not line.starts_with("-") }
+  claim before Console.print(line) { not line.starts_with("-") and not line.is_empty() }
   claim before Console.print(line) {
     not any Console.print(earlier) returned _ { earlier.lower_ascii() == line.lower_ascii() }
   }
@@ -219,47 +220,47 @@ fn print_names(wanted: Request, is_short: Bool) {
   var sieve = Sieve(wanted.exclusions, wanted.name_count())
   for at, pattern in wanted.patterns {
     invariant made == all_names(wanted.patterns[..at])
-    invariant sieve.has_seen(made, wanted.exclusions)
-    invariant printed_lines() == sifted(made, wanted.exclusions)
+    invariant sieve.has_seen(offered(made, wanted.exclusions, is_short), wanted.exclusions)
+    invariant printed_lines() == passed(made, wanted.exclusions, is_short)
     invariant every Console.print(earlier) returned _ { sieve.blocks(earlier) }
 
     for name in Odometer(pattern) {
       invariant made + _rest.remaining() == all_names(wanted.patterns[..at + 1])
-      invariant not has_leading_dash(_rest.remaining())
-      invariant sieve.has_seen(made, wanted.exclusions)
-      invariant printed_lines() == sifted(made, wanted.exclusions)
+      invariant not has_leading_dash(_rest.remaining()) and not _rest.remaining().has([])
+      invariant sieve.has_seen(offered(made, wanted.exclusions, is_short), wanted.exclusions)
+      invariant printed_lines() == passed(made, wanted.exclusions, is_short)
       invariant every Console.print(earlier) returned _ { sieve.blocks(earlier) }
 
-      prove every other: Text {
-        other.equals_no_case_ascii(name) == (other.lower_ascii() == name.lower_ascii())
-      }
-
-      spec made += [name.bytes]
+      spec before = sieve
+      spec full = name
       if sieve.sift(name, is_short) is some(shown) { Console.print(shown) }
+      proof one_more_name(before, sieve, made, full, wanted.exclusions, is_short)
+      spec made += [full.bytes]
     }
   }
 }
 
 // The names that `print_names` would print.
 fn kept_names(wanted: Request, is_short: Bool) -> List<Text> {
-  claim result == sifted(all_names(wanted.patterns), wanted.exclusions)
+  claim result == passed(all_names(wanted.patterns), wanted.exclusions, is_short)
 
   spec var made = List<List<u8>>()
   var names = List<Text>(), sieve = Sieve(wanted.exclusions, wanted.name_count())
   for at, pattern in wanted.patterns {
     invariant made == all_names(wanted.patterns[..at])
-    invariant sieve.has_seen(made, wanted.exclusions) and names == sifted(made, wanted.exclusions)
+    invariant sieve.has_seen(offered(made, wanted.exclusions, is_short), wanted.exclusions)
+      and names == passed(made, wanted.exclusions, is_short)
 
     for name in Odometer(pattern) {
       invariant made + _rest.remaining() == all_names(wanted.patterns[..at + 1])
-      invariant sieve.has_seen(made, wanted.exclusions) and names == sifted(made, wanted.exclusions)
+      invariant sieve.has_seen(offered(made, wanted.exclusions, is_short), wanted.exclusions)
+        and names == passed(made, wanted.exclusions, is_short)
 
-      prove every other: Text {
-        other.equals_no_case_ascii(name) == (other.lower_ascii() == name.lower_ascii())
-      }
-
-      spec made += [name.bytes]
+      spec before = sieve
+      spec full = name
       if sieve.sift(name, is_short) is some(shown) { names.push(shown) }
+      proof one_more_name(before, sieve, made, full, wanted.exclusions, is_short)
+      spec made += [full.bytes]
     }
   }
 
@@ -274,13 +275,16 @@ spec fn spares(line: [u8], exclusion_words: [List<u8>]) -> Bool {
 }
 
 fn print_folded(wanted: Request, is_short: Bool, has_steps: Bool) {
-  spec kept = sifted(all_names(wanted.patterns), wanted.exclusions)
+  spec kept = passed(all_names(wanted.patterns), wanted.exclusions, is_short)
   claim is_permutation(names_in_all(printed_lines()), kept)
   claim before Console.print(line) {
     is_one_pattern(line) and spares(line, wanted.exclusion_words)
   }
 
-  proof sieve.sifted_is_clean(all_names(wanted.patterns), wanted.exclusions)
+  proof sieve.sifted_is_clean(
+    offered(all_names(wanted.patterns), wanted.exclusions, is_short),
+    wanted.exclusions,
+  )
   prove every name in kept { not any_covers(wanted.exclusion_words, name) } by {
     request.covers_as_parsed(wanted.exclusion_words, wanted.exclusions, name)
   }
@@ -333,12 +337,14 @@ fn run(options: Options) {
   // The next tool can't take a name for an option.
   claim before Console.print(name) { not name.starts_with("-") }
 
+  claim before Console.print(line) { not line.is_empty() }
+
   // The names come out in order, or folded lines stand for those same names in some order. Only
   // their number can get them refused.
   claim every read_request(_) returned wanted {
     is_as_written(wanted, options)
       and if all_names(wanted.patterns).size <= options.limit {
-        kept = sifted(all_names(wanted.patterns), wanted.exclusions)
+        kept = passed(all_names(wanted.patterns), wanted.exclusions, options.short)
         succeeds
           and if options.fold {
             is_permutation(printed_names(options), kept)
@@ -351,11 +357,21 @@ fn run(options: Options) {
   }
 
   // No machine that the user asked for is missed, and no other is named.
-  claim if succeeds {
+  claim if succeeds and not options.short {
     every name: Text {
       has_in_any_case(printed_names(options), name)
         == (any_covers(written_patterns(options, input_lines()), name)
           and not any_covers(written_exclusions(options, input_lines()), name))
+    }
+  }
+
+  // The same goes for short names, where an exclusion can name a machine in either way.
+  claim every read_request(_) returned wanted {
+    if succeeds and options.short {
+      every name: Text {
+        has_in_any_case(printed_names(options), name)
+          == is_wanted_short(name, all_names(wanted.patterns), wanted.exclusions)
+      }
     }
   }
 
@@ -368,8 +384,11 @@ fn run(options: Options) {
   proof expansion.total_counts_names(wanted.patterns, wanted.patterns.size)
   wanted.check_size(options.limit)
 
-  spec kept = sifted(all_names(wanted.patterns), wanted.exclusions)
-  proof sieve.sifted_is_clean(all_names(wanted.patterns), wanted.exclusions)
+  spec kept = passed(all_names(wanted.patterns), wanted.exclusions, options.short)
+  proof sieve.sifted_is_clean(
+    offered(all_names(wanted.patterns), wanted.exclusions, options.short),
+    wanted.exclusions,
+  )
 
   if options.fold {
     print_folded(wanted, options.short, options.steps)
@@ -382,8 +401,13 @@ fn run(options: Options) {
 
   prove every name: Text {
     has_in_any_case(printed_names(options), name)
-      == (any_covers(wanted.pattern_words(), name) and not any_covers(wanted.exclusion_words, name))
+      == if options.short {
+        is_wanted_short(name, all_names(wanted.patterns), wanted.exclusions)
+      } else {
+        any_covers(wanted.pattern_words(), name) and not any_covers(wanted.exclusion_words, name)
+      }
   } by {
+    sieve.shortened_has(all_names(wanted.patterns), wanted.exclusions, name)
     sieve.sifted_has(wanted.patterns, wanted.exclusions, name)
     request.covers_as_parsed(wanted.pattern_words(), wanted.patterns, name)
     request.covers_as_parsed(wanted.exclusion_words, wanted.exclusions, name)

@@ -52,6 +52,7 @@ pub type Request {
 }
   claim all_read_as(@pattern_words(), @patterns) and all_read_as(@exclusion_words, @exclusions)
   claim every pattern in @patterns { not has_leading_dash(names_of(pattern)) }
+  claim every pattern in @patterns { not names_of(pattern).has([]) }
 
 pub spec fn Request.pattern_words(self) -> [List<u8>] { @sources.map(source => source.text.bytes) }
 
@@ -155,7 +156,9 @@ pub fn Request.name_count(self) -> Int {
 fn parse(source: Source) -> Node {
   claim fails == is_mistaken(source.text)
   claim if succeeds {
-    reads_as(source.text, result) and not has_leading_dash(names_of(result))
+    reads_as(source.text, result)
+      and not has_leading_dash(names_of(result))
+      and not names_of(result).has([])
   }
 
   syntax.parse(source.text) catch found { fail Refusal.malformed(messages.mistake(source, found)) }

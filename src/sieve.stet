@@ -3,7 +3,7 @@ import ./expansion { all_names, has_in_any_case, names_of }
 import ./listing
 import ./matching
 import ./odometer { Odometer }
-import ./shortening { shorten }
+import ./shortening { short_of, shorten }
 import ./syntax { Node }
 
 pub type Sieve {
@@ -27,6 +27,26 @@ pub spec fn sifted(names: [List<u8>], exclusions: [Node]) -> [List<u8>] {
   sifted(earlier, exclusions) + if is_dropped { [] } else { [name] }
 }
 
+// The names that are sifted. With --short, those are the short names of all that aren't excluded.
+pub spec fn offered(names: [List<u8>], exclusions: [Node], is_short: Bool) -> [List<u8>] {
+  claim result.size <= names.size
+
+  if not is_short { return names }
+  names.filter(name => not is_excluded(name, exclusions)).map(name => short_of(name))
+}
+
+// What's printed for these names.
+pub spec fn passed(names: [List<u8>], exclusions: [Node], is_short: Bool) -> [List<u8>] {
+  sifted(offered(names, exclusions, is_short), exclusions)
+}
+
+// Whether this is short for one of the names, and neither it nor that name is excluded.
+pub spec fn is_wanted_short(short: [u8], names: [List<u8>], exclusions: [Node]) -> Bool {
+  not is_excluded(short, exclusions) and any full in names {
+    short.equals_no_case_ascii(short_of(full)) and not is_excluded(full, exclusions)
+  }
+}
+
 pub spec fn Sieve.blocks(self, name: Str) -> Bool {
   @spent.has(name.lower_ascii()) or is_excluded(name, @exclusions)
 }
@@ -35,6 +55,24 @@ pub spec fn Sieve.blocks(self, name: Str) -> Bool {
 pub spec fn Sieve.has_seen(self, names: [List<u8>], exclusions: [Node]) -> Bool {
   every name: Text {
     @blocks(name) == (is_excluded(name, exclusions) or has_in_any_case(names, name))
+  }
+}
+
+pub spec fn shown_as(name: Str, is_short: Bool) -> Str {
+  if is_short { shorten(name) } else { name }
+}
+
+pub spec fn Sieve.lets_pass(self, name: Str, is_short: Bool) -> Bool {
+  not @blocks(name) and not @blocks(shown_as(name, is_short))
+}
+
+// Whether this is the earlier sieve after it has sifted the name.
+pub spec fn Sieve.follows(self, earlier: Sieve, name: Str, is_short: Bool) -> Bool {
+  key = shown_as(name, is_short).lower_ascii()
+  every other: Text {
+    @blocks(other)
+      == (earlier.blocks(other)
+        or (earlier.lets_pass(name, is_short) and other.lower_ascii() == key))
   }
 }
 
@@ -91,12 +129,18 @@ fn add_names(exclusion: Node, edit spent: Set<Text>) {
 // Returns what to print for the name, if anything. A short name has to get through as well as its
 // full name, since it may be a repeat or be excluded itself.
 pub fn Sieve.sift(edit self, take name: Text, is_short: Bool) -> Text? {
+  claim @follows(old self, old name, is_short)
+  claim (result is not none) == (old self).lets_pass(old name, is_short)
+  claim if result is some(text) { text == shown_as(old name, is_short) }
+
   if is_short and @would_refuse(name) { return none }
   shown: Text = if is_short { shorten(name) } else { name }
   if @admit(shown) { shown } else { none }
 }
 
 fn Sieve.would_refuse(self, name: Str) -> Bool {
+  claim result == @blocks(name)
+
   key = name.lower_ascii()
   @spent.has(key) or @exclusions.any(exclusion => matching.matches(exclusion, key))
 }
@@ -111,6 +155,47 @@ fn Sieve.admit(edit self, name: Str) -> Bool {
   key = name.lower_ascii()
   if @exclusions.any(exclusion => matching.matches(exclusion, key)) { return false }
   @spent.put(key)
+}
+
+// Sifting one more name keeps the sieve right, and gives what should be printed for it.
+pub proof fn one_more_name(
+  earlier: Sieve,
+  later: Sieve,
+  names: [List<u8>],
+  name: Str,
+  exclusions: [Node],
+  is_short: Bool,
+) {
+  spec seen = offered(names, exclusions, is_short)
+  spec more = names + [name.bytes]
+
+  require earlier.has_seen(seen, exclusions), later.follows(earlier, name, is_short)
+
+  claim later.has_seen(offered(more, exclusions, is_short), exclusions)
+  claim passed(more, exclusions, is_short)
+    == passed(names, exclusions, is_short)
+      + if earlier.lets_pass(name, is_short) { [shown_as(name, is_short).bytes] } else { [] }
+
+  shown = shown_as(name, is_short)
+  if is_short and is_excluded(name, exclusions) {
+    prove offered(more, exclusions, is_short) == seen
+    prove earlier.blocks(name)
+  } else {
+    prove offered(more, exclusions, is_short) == seen + [shown.bytes]
+
+    // A full name that's found among the short ones is its own short name, and so is a repeat.
+    prove every full in names {
+      if name.equals_no_case_ascii(short_of(full)) { short_of(name) == name.bytes }
+    } by {
+      shortening.is_cut_once(full, name)
+    }
+
+    prove if has_in_any_case(seen, name) { shown == name }
+    prove earlier.lets_pass(name, is_short) == not earlier.blocks(shown)
+    prove every other: Text {
+      other.equals_no_case_ascii(shown) == (other.lower_ascii() == shown.lower_ascii())
+    }
+  }
 }
 
 // Sifting leaves just the names that a pattern matches and no exclusion does.
@@ -130,6 +215,13 @@ pub proof fn sifted_has(patterns: [Node], exclusions: [Node], name: [u8]) {
   } by {
     expansion.matches_its_names(pattern, lower)
   }
+}
+
+pub proof fn shortened_has(names: [List<u8>], exclusions: [Node], name: [u8]) {
+  claim has_in_any_case(passed(names, exclusions, true), name)
+    == is_wanted_short(name, names, exclusions)
+
+  only_exclusions_drop(offered(names, exclusions, true), exclusions, name)
 }
 
 // Sifting leaves no name that's excluded, and no machine twice.

@@ -116,7 +116,9 @@ spec fn is_name(text: [u8]) -> Bool {
 // A leading ! is skipped. What it means is up to the caller.
 pub fn parse(pattern: Str) -> Node {
   claim if succeeds { is_whole_pattern(result, pattern) }
-  claim if succeeds { not has_leading_dash(names_of(result)) }
+  claim if succeeds {
+    not has_leading_dash(names_of(result)) and not names_of(result).has([])
+  }
 
   whole = Span { start: 0, end: pattern.size }
   var input = scan.new(pattern)
