@@ -6,7 +6,6 @@ import ./folding
 import ./odometer { Odometer }
 import ./readback { is_one_pattern, names_in, names_in_all }
 import ./request { Refusal, Request, Role, any_covers, has_mistake }
-import ./shortening { short_of }
 import ./sieve { Sieve, is_excluded, is_wanted_short, offered, one_more_name, passed }
 import ./sizes { Limit }
 import ./words { exclusions_in_all, patterns_in_all, words_in_all }

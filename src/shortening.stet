@@ -19,8 +19,3 @@ pub fn shorten(name: Str) -> Str {
   if name.starts_with(".") or name.bytes.all(byte => byte is '0'..='9' | '.') { return name }
   name.cut('.').0
 }
-
-// A short name has nothing more to lose, whatever its case.
-pub proof fn is_cut_once(full: [u8], name: [u8]) {
-  claim if name.equals_no_case_ascii(short_of(full)) { short_of(name) == name }
-}

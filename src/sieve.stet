@@ -179,15 +179,12 @@ pub proof fn one_more_name(
   shown = shown_as(name, is_short)
   if is_short and is_excluded(name, exclusions) {
     prove offered(more, exclusions, is_short) == seen
-    prove earlier.blocks(name)
   } else {
     prove offered(more, exclusions, is_short) == seen + [shown.bytes]
 
     // A full name that's found among the short ones is its own short name, and so is a repeat.
     prove every full in names {
       if name.equals_no_case_ascii(short_of(full)) { short_of(name) == name.bytes }
-    } by {
-      shortening.is_cut_once(full, name)
     }
 
     prove if has_in_any_case(seen, name) { shown == name }

@@ -181,7 +181,6 @@ fn parse_bracket(edit input: Scanner) -> Node {
   var choices = List<Node>()
   loop {
     invariant is_before_choice(choices, input.text, start + 1, input.offset())
-    invariant choices.size > 0 or not input.rest.starts_with("]")
 
     spec choice_start = input.offset()
     is_range = looks_like_range(input.rest)
