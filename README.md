@@ -11,7 +11,7 @@ Expands compact patterns into hostnames, one per line, or folds those names back
 
 Build it with `stet release -o out/hostrange`, and run it as
 
-    hostrange [--limit N] [--exclude PATTERN]... [--fold [--steps]] [PATTERN...]
+    hostrange [--limit N] [--exclude PATTERN]... [--short] [--fold [--steps]] [PATTERN...]
 
 Put patterns in single quotes, to keep the shell away from `[` and `!`. If the arguments are only
 exclusions, or there are none, patterns are read from standard input. Otherwise it's read only if
@@ -51,6 +51,22 @@ the same one.
 An exclusion, written `!PATTERN` or `-x PATTERN`, applies to every pattern in the run, wherever it
 stands. It can be of any size, and doesn't count toward the limit. To exclude the hosts in a file,
 run `hostrange 'web[1-99]' -x - < down.txt`.
+
+## Short names
+
+`--short` (`-s`) prints each name without its first dot and all that follows.
+
+    $ hostrange -s 'node[07-09].dc1.example.com' '!node08.dc1.example.com'
+    node07
+    node09
+
+- An address, which is a name with only digits and dots, is printed whole. So is a name that starts
+  with a dot.
+- A short name is printed once, however many names share it. They all count toward the limit.
+- You can exclude a name by its full name or by its short one, so `!node08` would do above too.
+- An exclusion with a domain removes only that name. So `-s 'n1.[east,west]' '!n1.east'` still
+  prints `n1`, for `n1.west`. To be sure that `n1` isn't printed, write `!n1`.
+- With `--fold`, the short names are folded, so `-s -f 'n[1-2].east' 'n[3-4].west'` gives `n[1-4]`.
 
 ## Folding
 
@@ -118,7 +134,10 @@ With `--fold`, those are the names that the lines stand for, and their order isn
   the input has ended. Otherwise it isn't read.
 - Every other name that your patterns stand for is printed, once and in the order above, and no
   other name is. A pattern stands for the same names when it's an exclusion.
-- No name is printed that starts with a dash.
+- With `--short`, those names are printed as their short names, each once, unless that's excluded
+  too. A short name is what comes before the first dot, spelled and padded the same. An address, or
+  a name that starts with a dot, is never cut.
+- No name is printed that starts with a dash, and no line is empty.
 - A pattern that's accepted is read as the table above says. A range has the ends and the step that
   you wrote, and its numbers are padded to the width of the first. In an exclusion, it matches only
   numbers with that padding. A choice like `web2-web4` is never read as a name.
@@ -154,7 +173,8 @@ These are only tested:
   above, and test/fold.sh folds a million names.
 - Speed, and which exclusions are expanded. test/large.sh tries a million names, and patterns that
   are astronomically large. test/refusal.sh checks how a refusal's time grows with the pattern's
-  length, and test/exclusions.sh tries long lists of exclusions.
+  length, and test/exclusions.sh tries long lists of exclusions. test/short.sh shortens a million
+  names.
 
 The whole command is also compared with a slow model, on generated patterns, exclusions, comments
 and limits.
