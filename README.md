@@ -127,47 +127,52 @@ option or for unreadable input, and 101 if the output couldn't be written.
 
 ## What's proved, and what's tested
 
-These are proved, from the arguments and the lines of standard input to the names that are printed.
-With `--fold`, those are the names that the lines stand for, and their order isn't covered.
-- No name is printed that you excluded, by `!` or by `-x`. That includes an exclusion on standard
-  input, if there's a `-` or a `-x -` or the patterns come from there. Then no name is printed until
-  the input has ended. Otherwise it isn't read.
-- Every other name that your patterns stand for is printed, once and in the order above, and no
-  other name is. A pattern stands for the same names when it's an exclusion.
-- With `--short`, those names are printed as their short names, each once, unless that's excluded
-  too. A short name is what comes before the first dot, spelled and padded the same. An address, or
-  a name that starts with a dot, is never cut.
-- No name is printed that starts with a dash, and no line is empty.
-- A pattern that's accepted is read as the table above says. A range has the ends and the step that
-  you wrote, and its numbers are padded to the width of the first. In an exclusion, it matches only
-  numbers with that padding. A choice like `web2-web4` is never read as a name.
+These are proved about the names that are printed:
+- No name is printed that you excluded, by `!` or by `-x`. An exclusion on standard input counts if
+  there's a `-` or a `-x -`, or the patterns come from there. Then nothing is printed until the
+  input has ended.
+- Without `--short`, every other name that your patterns stand for is printed, once and in the order
+  above, and no other name is.
+- With `--short`, the short forms of those names are printed instead, each once, except any that you
+  excluded by its short name. Excluding a full name doesn't remove a short name that another shares.
+- A short name is what comes before the first dot, spelled and padded the same. An address, or a
+  name that starts with a dot, is never cut.
+- No printed name starts with a dash, and no line is empty.
 - If the number of names before exclusions and repeats is over the limit, by however much, no name
-  is printed. The size that's worked out for the error is that number, or 10^1000 if that's less.
-- The error for that blames the innermost bracket that's open when the count passes the limit, which
-  is always a bracket with more than one name. A whole pattern is blamed only if the earlier ones
-  used up the limit exactly. The column is the bracket's place in its pattern, plus the pattern's
-  place in its line. Finding the pattern's place is only tested.
-- If the parser refuses any pattern or exclusion, no name is printed. Once the options are read, a
-  run is refused only for that, for its size, or because standard input has two purposes, is a
-  terminal or can't be read. A refused run doesn't exit with 0.
+  is printed. Nor is any if the parser refuses a pattern or an exclusion.
 
-With `--fold`, the rules on which names are printed hold because they're checked on every run. Before
-anything is printed, the lines are read back with the command's own parser. It's proved that this
-check passes only if each line is one valid pattern, and together they stand for exactly the names
-that the run prints without `--fold`, each once and spelled the same. If it failed, the command
-would crash with 101 and print no lines. That it never fails is only tested.
+With `--fold`, those rules apply to the names that the lines stand for, apart from their order, and
+they hold because they're checked on every run. Before anything is printed, the command reads the
+lines back. It's proved that this check passes only if each line is one valid pattern, and together
+they stand for exactly the names that the run prints without `--fold`, each once and spelled the
+same. If it failed, the command would crash with 101 and print no lines. That it never fails is only
+tested.
 
-The proofs start from what Stet's library gives for the options and for each line of input, and end
-where a name is handed to it to print. They say nothing of time or memory, or of a run that crashes
-or never ends, except that it hasn't printed an excluded name, any name after a mistake or over the
-limit, or, without `--fold`, a repeated name. The depth of nesting is checked at run time, and so
-are indexes and arithmetic where the compiler can't see that they're safe.
+These are proved about patterns and errors:
+- A pattern that's accepted is read as the table above says. A range has the ends and the step that
+  you wrote, and its numbers are padded to the width of the first. `[web2-web4]` is never read as a
+  name, though other slips, such as `[web2-4]`, are.
+- A pattern stands for the same names when it's an exclusion, with the same padding.
+- Once the options are read, a run is refused only if it's over the limit, if the parser refuses a
+  pattern or an exclusion, or if standard input has two purposes, is a terminal or can't be read. A
+  refused run doesn't exit with 0.
+- Over the limit, the size that's worked out is exact, up to 10^1000. The bracket that's blamed is
+  the innermost one that's open when the count passes the limit, and it always has more than one
+  name. A whole pattern is blamed only if the earlier ones used up the limit exactly.
+- That error's column is the bracket's place in its pattern, plus the pattern's place in its line.
+  Finding the pattern's place is only tested.
+
+The proofs trust Stet's library to read the options and the lines of input, and to print. They say
+nothing of time or memory, and don't rule out a crash or a run that never ends. Even such a run
+prints no name that matches an exclusion, nothing after a mistake or over the limit, and, without
+`--fold`, no name twice. The depth of nesting is checked at run time, and so are indexes and
+arithmetic where the compiler can't see that they're safe.
 
 These are only tested:
-- Which texts the parser refuses, apart from a range's own rules. It's compared with a model on
-  every text of up to six of the characters `a1-[],`, on every choice of up to nine of `a1-`, and
-  on generated patterns.
-- An error's line number, underline and wording, the size that it shows, and its exact exit code.
+- That the parser accepts every valid pattern. It's compared with a model on every text of up to six
+  of the characters `a1-[],`, on every choice of up to nine of `a1-`, and on generated patterns.
+- That an error is printed, and its line number, underline and wording, the size that it shows, and
+  its exact exit code.
 - The options' names, the default limit, and that `--steps` needs `--fold`.
 - The form and the order of folded lines. They're compared with a model that follows the rules
   above, and test/fold.sh folds a million names.
