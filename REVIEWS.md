@@ -58,3 +58,78 @@ user probably didn't want, with no warning and exit code 0.
 - A million names, plain, shortened, folded and all on one line. A million plain exclusions, a
   million brackets, a number of a million digits, and nesting 1,000 and 1,001 deep. Each took under
   4 s.
+
+## 2027-01-06, at ff4d0ca
+
+This is a second look at the same code, in places that the review above left out. I found two more
+ways for exclusions to make a run take minutes, and no wrong answer or crash. They may share a cause
+with the bug above, but neither needs a wide range, so try a fix on all three.
+
+### Bug: one exclusion with a long list in it makes 100,000 names take minutes
+
+This leaves out the odd nodes of 60 sites. The exclusion is a single line of the command's own
+`--fold`, `n[1,3,5,...].dc[1-60]`:
+
+    hostrange -l 3000000 -f 'n[1-100000/2].dc[1-60]' > down
+    hostrange 'n[1-100000].dc1' -x - < down
+
+The second command should take about a second. It has a tenth of the default limit, and README.md
+says that an exclusion can be of any size, and warns only of "thousands of very large ones". It took
+151 s to print the right names. The same output takes 0.7 s with `dc[1-50]` in the first command,
+and 0.1 s if the same exclusion is written `!n[1-100000/2].dc[1-60]`.
+
+### Bug: a long list of small exclusions takes minutes, even if it only repeats itself
+
+This leaves out every other rack, by a list that's given five times. Each line has just 40 names:
+
+    seq -f 'rack%.0f-node[01-40].dc1.example.com' 1 2 25000 > down
+    cat down down down down down | hostrange 'rack[1-25000]-node[01-40].dc1.example.com' -x -
+
+It should take about a second, as it does with one to four copies (0.7 to 0.9 s). The fifth excludes
+nothing new, and none of the exclusions is large. It took 181 s to print the same names.
+
+Lists with no repeats do it too:
+
+| Pattern | Exclusions | Time |
+|-|-|-|
+| as above | one copy of the list, with `dc[1-4]` for `dc1` | 1.3 s |
+| the same | with `dc[1-6]` | 106 s |
+| `10.[0-3].[0-255].[0-255]` | 10,000 subnets `172.A.B.[0-255]`, none of which matches | 0.9 s |
+| the same | 20,000 of them | 78 s |
+
+### For the owner to decide
+
+These go on from the five above. They also follow the documents, and exit with 0 and no warning.
+
+6. **Should `!` in front of a quoted list be refused?** With web1, web2 and db9 in down.txt,
+   `'web[1-3]' -x "$(cat down.txt)"` prints only `web3`. But `'web[1-3]' '!'"$(cat down.txt)"`
+   prints `web2`, `web3` and even `db9`, since `!` covers one word. The help says that `-x` works
+   "as !PATTERN does".
+7. **Should an empty `-x -` get a warning?** If the command before it fails, nothing is excluded.
+   `hostrange -l 1 'web[1-2]' | hostrange 'web[1-3]' -x -` shows the first command's error, but then
+   prints all three names, and the pipeline succeeds.
+8. **Should a range in hex, or of two letters, be a mistake, as `[a-f]` is?** `oss[0a-0f]` prints the
+   one name `oss0a-0f`, and `r[aa-ac]` prints `raa-ac`. So `!oss[0a-0f]` doesn't remove `oss0a`.
+9. **Should an argument that's just `#` be refused?** A comment ends with its argument. So if a file
+   has the line `# web2 is retired`, an unquoted `hostrange $(cat hosts)` prints `web2`, `is` and
+   `retired`.
+
+### What I tried
+
+All of it was on the release build. The times are from up to four runs at once, on four cores.
+
+- About 17,700 generated runs over the limit, with the whole error compared to a model of my own:
+  the line, the column, the bracket, the underline and the size. All agreed.
+- 6,000 stepped exclusions and 6,000 stepped folds, with numbers of up to 5,760 bits, and their
+  products, chosen to stress carries and long division. All agreed with Python's arithmetic.
+- 16,000 patterns with stray brackets, control characters and other scripts put into them. None
+  crashed, printed names along with an error, or got an escape or a direction mark into the error.
+- Other spellings of a limit, and options that are repeated, joined or missing a value. 100,000
+  arguments, and 50,000 uses of `-x`, took 0.2 s at most.
+- Stopping and continuing the command as it prints, which lost nothing. Killing it as it reads
+  exclusions, which printed nothing, and as it writes a file, which left no half name. Output to a
+  terminal, errors that can't be written, and nesting 1,000 deep under `ulimit -s 64`.
+- Memory. README.md's figures are about right, but leave out the patterns themselves, at about 230
+  bytes for a plain name. So a list of a million takes 295 MB, and refusing ten million takes 2.3 GB.
+- Folding a million UUIDs, a million instance ids, and every name with 19 places of 0 or 1. Each
+  took under 3 s.
