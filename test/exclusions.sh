@@ -29,3 +29,26 @@ echo "!web[$(hundreds '%s,')x][00-01]" | expect_quick "a long bracket and then a
 } | expect_quick "small exclusions after some that are too large to keep in memory"
 
 echo "!web[0000-9999][00-01] !$(hundreds '%s%s')[1-50000]" | expect_quick "very long excluded names"
+
+# Checks that the pattern, less the exclusions in the file `down`, has the names of the second
+# pattern, with each way to give the exclusions and to print the names.
+expect_left() {
+  echo "$1, less $(head -c 40 down | head -n 1)..."
+  timeout 30 "$PROGRAM" "$1" -x - < down > out
+  "$PROGRAM" "$2" | cmp - out
+  sed 's/^/!/' down | timeout 30 "$PROGRAM" --short --fold "$1" - > out
+  "$PROGRAM" --short --fold "$2" | cmp - out
+}
+
+seq -f 'rack[1-99999]-node%.0f' 500 > down
+expect_left 'rack[1-1000]-node[1-1000]' 'rack[1-1000]-node[501-1000]'
+
+echo "n[$(seq -s , 1 2 100000)].dc[1-60]" > down
+expect_left 'n[1-100000].dc1' 'n[2-100000/2].dc1'
+
+for copy in 1 2 3 4 5; do seq -f 'rack%.0f-node[01-40].dc1.example.com' 1 2 25000; done > down
+expect_left 'rack[1-25000]-node[01-40].dc1.example.com' \
+  'rack[2-25000/2]-node[01-40].dc1.example.com'
+
+seq 0 19999 | awk '{ printf "172.%d.%d.[0-255]\n", 16 + $1 / 256, $1 % 256 }' > down
+expect_left '10.[0-3].[0-255].[0-255]' '10.[0-3].[0-255].[0-255]'
