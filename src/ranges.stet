@@ -3,7 +3,12 @@
 import big { Nat }
 import system
 
-pub type Range { first: Nat, last: Nat, step: Nat, width: Size }
+pub type Range {
+  pub readonly first: Nat,
+  pub readonly last: Nat,
+  pub readonly step: Nat,
+  pub readonly width: Size,
+}
   claim @first.value() <= @last.value() and @step.value() > 0
 
 // How many of first, first + step, first + 2 * step and so on aren't past the last.
@@ -96,6 +101,11 @@ pub fn padded(number: Nat, width: Size) -> Text {
 
   proof digits_are_characters(number.decimal().bytes)
   number.decimal().pad_start(width, '0')
+}
+
+// Whether a number has just the leading zeros that this width gives it.
+pub fn is_padded(digits: Str, width: Size) -> Bool {
+  digits.size == width or (digits.size > width and (digits.size == 1 or digits[0] != '0'))
 }
 
 // Returns how many numbers the range has.
