@@ -1,0 +1,32 @@
+import ./model { Piece }
+
+// Follows every route from the place, a byte of text at a time.
+fn spelled(routes: Routes, place: Place) -> List<Text> {
+  exits = routes.exits([place], Int.max_value())
+  var names: List<Text> = if exits.is_end { [""] } else { [] }
+  for exit in exits.texts {
+    for rest in spelled(routes, exit.after(1)) { names.push("{Char(exit.text[0])}{rest}") }
+  }
+
+  for exit in exits.numbers {
+    count = exit.range.count().to_u64() else panic("the model's ranges are small")
+    for rest in spelled(routes, Place { step: exit.next }) {
+      for at in 0..count { names.push("{exit.range.number_at(at)}{rest}") }
+    }
+  }
+
+  names
+}
+
+test "the routes spell just the patterns' names, in lower case" (drawn: [List<Piece>]) {
+  patterns = model.patterns_from(drawn)
+  routes = Routes(patterns.map(text => syntax.parse(text)))
+  expect Set.of(routes.starts.flat_map(place => spelled(routes, place)))
+    == Set.of(patterns.flat_map(text => model.expanded(text.lower_ascii())))
+}
+
+test "a long bracket is left unopened" {
+  routes = Routes([syntax.parse("[a,b]"), syntax.parse("[c,d,e,f,g]")])
+  exits = routes.exits(routes.starts, 4)
+  expect exits.texts.size == 2 and exits.unopened == [routes.starts[1]]
+}
