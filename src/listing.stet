@@ -1,6 +1,6 @@
-// Chooses the exclusions to expand into a set. A name is looked up in that set once, however many
-// exclusions went into it, while each of the others has to be matched against every name. The
-// choice affects only time and memory.
+// Chooses the exclusions to expand into a set. A name is looked up in that set once, however the
+// exclusions that went into it were written, while matching the others can at worst mean trying
+// each of them. The choice affects only time and memory.
 import ./sizes
 import ./syntax { Node }
 

@@ -117,6 +117,21 @@ test "an exclusion ignores case, and doesn't ignore padding" with scenarios {
   })
 }
 
+test "a wide exclusion has its own padding and steps, and may end among digits" with scenarios {
+  with_tool(() => {
+    expect run_command("'rack[7,07,007]-node[1-2]' '!RACK[1-99999]-node1' '!rack[001-99999]-NODE2'")
+      == prints("rack7-node2 rack07-node1 rack07-node2 rack007-node1")
+    expect run_command(
+      "'r[1-12]-n1' '!r[1-99999999/3]-n1 !r[2-99999999/4]-n[1-99999] !r[1-99999999]-n[10-99999]'"
+    ) == prints("r3-n1 r5-n1 r8-n1 r9-n1 r11-n1 r12-n1")
+    expect run_command("'n[5,15,20,105,205,300,301,3001]' '!n[1-99999999]5' '!n3[01-99999999]'")
+      == prints("n5 n20 n300 n3001")
+    expect run_command(
+      "-s 'n[1-3].[east,west]' '!n[1-99999999/2].east' '!n[2-99999999/2]' '!n[3-99999999].west'"
+    ) == prints("n1")
+  })
+}
+
 test "a final dot makes another name" with scenarios {
   with_tool(() => {
     expect run_command("web1 web1.") == prints("web1 web1.")

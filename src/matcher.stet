@@ -2,6 +2,7 @@
 // It follows all of their routes at once. A state is a set of places that a name can reach
 // together, and its junction is built when a name first gets there, and kept for later ones.
 import ./junction { Junction }
+import ./matching { stands_for }
 import ./routes { Place, Routes }
 import ./syntax { Node }
 
@@ -14,7 +15,12 @@ const state_weight = 16
 const least_room = 1_000_000
 const room_per_step = 32
 
-pub type Matcher { routes: Routes, states: Map<List<Place>, State?>, weight: Int }
+pub type Matcher {
+  pub readonly patterns: ProofOnly<List<Node>>,
+  routes: Routes,
+  states: Map<List<Place>, State?>,
+  weight: Int,
+}
 
 type State {
   junction: Junction,
@@ -28,12 +34,22 @@ type State {
 data Visit { state: Size, from: Size }
 
 pub fn Matcher.new(patterns: [Node]) -> Matcher {
+  claim identical(result.patterns, patterns)
+
   routes = Routes(patterns)
-  Matcher { states: Map.of_pairs([(routes.starts, none)]), routes, weight: 0 }
+  Matcher {
+    patterns: proof_only(patterns),
+    states: Map.of_pairs([(routes.starts, none)]),
+    routes,
+    weight: 0,
+  }
 }
 
 // The name has to be in lower case.
 pub fn Matcher.matches(edit self, name: Str) -> Bool {
+  claim result == any pattern in @patterns { stands_for(pattern, name) }
+  claim identical(@patterns, old @patterns)
+
   if @routes.starts.is_empty() { return false }
   if @weight > least_room + room_per_step * @routes.step_count() {
     @states = Map.of_pairs([(@routes.starts, none)])

@@ -1,6 +1,7 @@
 // Decides which names are printed. As in DNS, names that differ only in case are the same machine.
 import ./expansion { all_names, has_in_any_case, names_of }
 import ./listing
+import ./matcher { Matcher }
 import ./matching
 import ./odometer { Odometer }
 import ./shortening { short_of, shorten }
@@ -9,8 +10,8 @@ import ./syntax { Node }
 pub type Sieve {
   // The names that have been admitted, in lower case. The names of the smaller exclusions start
   // out here too, so that a long list of them costs one lookup for each name.
-  spent: Set<Text> = Set(),
-  exclusions: List<Node> = [],
+  spent: Set<Text>,
+  unlisted: Matcher,  // The other exclusions.
 }
 
 pub spec fn is_excluded(name: [u8], exclusions: [Node]) -> Bool {
@@ -48,7 +49,7 @@ pub spec fn is_wanted_short(short: [u8], names: [List<u8>], exclusions: [Node]) 
 }
 
 pub spec fn Sieve.blocks(self, name: Str) -> Bool {
-  @spent.has(name.lower_ascii()) or is_excluded(name, @exclusions)
+  @spent.has(name.lower_ascii()) or is_excluded(name, @unlisted.patterns)
 }
 
 // Whether the sieve is just as it should be after it has been given these names.
@@ -81,19 +82,18 @@ pub fn Sieve.new(exclusions: [Node], name_count: Int) -> Sieve {
   claim every name: Text { result.blocks(name) == is_excluded(name, exclusions) }
 
   to_list = listing.choose(exclusions, name_count)
-  var sieve = Sieve {}
+  var spent = Set<Text>(), unlisted = List<Node>()
   for at, exclusion in exclusions {
     // An exclusion blocks the same names whichever way it's kept.
-    invariant every name: Text { sieve.blocks(name) == is_excluded(name, exclusions[..at]) }
-
-    if to_list.has(at) {
-      add_names(exclusion, edit sieve.spent)
-    } else {
-      sieve.exclusions.push(exclusion)
+    invariant every name: Text {
+      (spent.has(name.lower_ascii()) or is_excluded(name, unlisted))
+        == is_excluded(name, exclusions[..at])
     }
+
+    if to_list.has(at) { add_names(exclusion, edit spent) } else { unlisted.push(exclusion) }
   }
 
-  sieve
+  Sieve { spent, unlisted: Matcher(unlisted) }
 }
 
 fn add_names(exclusion: Node, edit spent: Set<Text>) {
@@ -138,11 +138,12 @@ pub fn Sieve.sift(edit self, take name: Text, is_short: Bool) -> Text? {
   if @admit(shown) { shown } else { none }
 }
 
-fn Sieve.would_refuse(self, name: Str) -> Bool {
+fn Sieve.would_refuse(edit self, name: Str) -> Bool {
   claim result == @blocks(name)
+  claim every other: Text { @blocks(other) == (old self).blocks(other) }
 
   key = name.lower_ascii()
-  @spent.has(key) or @exclusions.any(exclusion => matching.matches(exclusion, key))
+  @spent.has(key) or @unlisted.matches(key)
 }
 
 // Returns true the first time that it's given a name, unless that name is excluded.
@@ -153,7 +154,7 @@ fn Sieve.admit(edit self, name: Str) -> Bool {
   }
 
   key = name.lower_ascii()
-  if @exclusions.any(exclusion => matching.matches(exclusion, key)) { return false }
+  if @unlisted.matches(key) { return false }
   @spent.put(key)
 }
 

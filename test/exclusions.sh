@@ -52,3 +52,9 @@ expect_left 'rack[1-25000]-node[01-40].dc1.example.com' \
 
 seq 0 19999 | awk '{ printf "172.%d.%d.[0-255]\n", 16 + $1 / 256, $1 % 256 }' > down
 expect_left '10.[0-3].[0-255].[0-255]' '10.[0-3].[0-255].[0-255]'
+
+echo "wide exclusions of full names and of short ones"
+seq -f '!rack[1-99999]-node%.0f.dc[1-99999]' 1 2 500 > down
+seq -f '!rack[1-99999]-node%.0f' 2 2 500 >> down
+timeout 30 "$PROGRAM" -s -f 'rack[1-200]-node[1-1000].dc1' - < down > out
+echo 'rack[1-200]-node[501-1000]' | cmp - out
