@@ -8,7 +8,7 @@ type Step =
   | end
   | text(List<u8>, next: Size)  // This is in lower case.
   | number(Range, next: Size)
-  | fork(choices: List<Size>, length: Size)  // The length is how many steps the bracket has.
+  | fork(choices: List<Size>)
 
 // A step, and how much of it has been matched if it's a text.
 pub data Place { step: Size, offset: Size = 0 }
@@ -16,46 +16,45 @@ pub data Place { step: Size, offset: Size = 0 }
 pub type Routes { steps: List<Step>, pub readonly starts: List<Place> }
 
 pub fn Routes.new(patterns: [Node]) -> Routes {
-  var steps: List<Step> = [:end]
-  starts = add_choices(patterns, 0, edit steps).map(step => Place { step })
-
-  Routes { steps, starts }
+  var steps = Set<Step>()
+  end = add_step(:end, edit steps)
+  starts = add_choices(patterns, end, edit steps).map(step => Place { step })
+  Routes { steps: steps.into_list(), starts }
 }
 
 pub fn Routes.step_count(self) -> Size { @steps.size }
 
 // Adds steps that spell the node and then go on to `next`, and returns the first of them.
-fn add(node: Node, next: Size, edit steps: List<Step>) -> Size {
+fn add(node: Node, next: Size, edit steps: Set<Step>) -> Size {
   match node {
-    :text(text) => {
-      if text.is_empty() { return next }
-      steps.push(:text(text.bytes.lower_ascii(), next))
-    }
-    :range(range) => steps.push(:number(range, next))
-    :sequence(parts) => return add_parts(parts, next, edit steps)
-    :bracket(_, choices) => {
-      earlier = steps.size
-      firsts = add_choices(choices, next, edit steps)
-      if firsts is [only] { return only }
-      steps.push(:fork(firsts, steps.size - earlier + firsts.size))
-    }
+    :text(text) if text.is_empty() => next
+    :text(text) => add_step(:text(text.bytes.lower_ascii(), next), edit steps)
+    :range(range) => add_step(:number(range, next), edit steps)
+    :sequence(parts) => add_parts(parts, next, edit steps)
+    :bracket(_, [only]) => add(only, next, edit steps)
+    :bracket(_, choices) => add_step(:fork(add_choices(choices, next, edit steps)), edit steps)
   }
-
-  steps.size - 1
 }
 
-fn add_parts(parts: [Node], next: Size, edit steps: List<Step>) -> Size {
+fn add_parts(parts: [Node], next: Size, edit steps: Set<Step>) -> Size {
   var first = next
   for part in reverse parts { first = add(part, first, edit steps) }
 
   first
 }
 
-fn add_choices(choices: [Node], next: Size, edit steps: List<Step>) -> List<Size> {
+fn add_choices(choices: [Node], next: Size, edit steps: Set<Step>) -> List<Size> {
   var firsts = List<Size>()
   for choice in choices { firsts.push(add(choice, next, edit steps)) }
 
   firsts
+}
+
+// A step that's already there is used again, so patterns that end alike share their last steps.
+fn add_step(take step: Step, edit steps: Set<Step>) -> Size {
+  if steps.position(step) is some(at) { return at }
+  steps.put(step)
+  steps.size - 1
 }
 
 // What can come next from some places, and the place that each of those things leads to.
@@ -69,7 +68,7 @@ pub data Exits {
 pub data TextExit { text: [u8], from: Place, next: Size }
 pub data NumberExit { range: read Range, next: Size }
 
-// Leaves brackets unopened if they're longer than `longest`.
+// Leaves brackets unopened if they have more choices than `longest`.
 pub fn Routes.exits(self, places: [Place], longest: Int) -> Exits {
   var exits = Exits {}, reached = Set.of(places), done = 0
   while done < reached.size {
@@ -80,8 +79,8 @@ pub fn Routes.exits(self, places: [Place], longest: Int) -> Exits {
       :text(text, next) =>
         exits.texts.push(TextExit { text: text[place.offset..], from: place, next })
       :number(range, next) => exits.numbers.push(NumberExit { range, next })
-      :fork(_, length) if length > longest => exits.unopened.push(place)
-      :fork(choices, _) => for step in choices { reached.add(Place { step }) }
+      :fork(choices) if choices.size > longest => exits.unopened.push(place)
+      :fork(choices) => for step in choices { reached.add(Place { step }) }
     }
   }
 

@@ -30,3 +30,8 @@ test "a long bracket is left unopened" {
   exits = routes.exits(routes.starts, 4)
   expect exits.texts.size == 2 and exits.unopened == [routes.starts[1]]
 }
+
+test "patterns that end alike share their last steps" {
+  routes = Routes(["a[1-9].dc", "b[1-9].DC", "A[1-9].dc"].map(text => syntax.parse(text)))
+  expect routes.step_count() == 5 and routes.starts[0] == routes.starts[2]
+}
