@@ -1,11 +1,16 @@
 // Sorts out where a name can go from a set of places, so that finding its way takes about the same
 // time however many places there are.
 import ./range_index { RangeIndex }
-import ./routes { Exits, Place, TextExit }
+import ./routes { Exits, Place, Routes, TextExit }
 import ./syntax { digits }
 
 // Its branches are numbered. First come the groups of `numbers`, and then the labels.
-pub type Junction { pub readonly is_end: Bool, numbers: RangeIndex?, labels: List<Label> }
+pub type Junction {
+  pub readonly is_end: Bool,
+  numbers: RangeIndex?,
+  splits_digits: Bool,  // Whether a range may end in the middle of some digits, as in [1-9]00.
+  labels: List<Label>,
+}
 
 data Label { text: List<u8>, branch: Size }
 
@@ -13,7 +18,7 @@ data Label { text: List<u8>, branch: Size }
 pub data Move { branch: Size, to: Size }
 
 // Returns the junction, and the places that each of its branches leads to.
-pub fn build(exits: Exits) -> (Junction, List<List<Place>>) {
+pub fn build(routes: Routes, exits: Exits) -> (Junction, List<List<Place>>) {
   var numbers: RangeIndex? = none, branches = List<List<Place>>(), labels = List<Label>()
   if not exits.numbers.is_empty() {
     (index, groups) = range_index.build(exits.numbers.map(exit => copy exit.range))
@@ -32,7 +37,8 @@ pub fn build(exits: Exits) -> (Junction, List<List<Place>>) {
     branches.push([place])
   }
 
-  (Junction { is_end: exits.is_end, numbers, labels }, branches)
+  splits_digits = exits.numbers.any(exit => routes.may_take_digit(exit.next))
+  (Junction { is_end: exits.is_end, numbers, splits_digits, labels }, branches)
 }
 
 fn shared_start(exits: [TextExit]) -> [u8] {
@@ -50,9 +56,10 @@ pub fn Junction.moves(self, name: Str, from: Size) -> List<Move> {
     }
   }
 
-  // A range may end in the middle of some digits.
   numbers = @numbers else return moves
-  for to in from + 1..name.bytes.skip(from, digits) + 1 {
+  last = name.bytes.skip(from, digits)
+  first = if @splits_digits { from + 1 } else { last }
+  for to in first..last + 1 {
     for branch in numbers.groups_with(name[from..to]) { moves.push(Move { branch, to }) }
   }
 

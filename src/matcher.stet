@@ -89,7 +89,7 @@ fn Matcher.prepare(edit self, at: Size) {
   }
 
   unopened = exits.unopened.size
-  (built, branches) = junction.build(exits)
+  (built, branches) = junction.build(@routes, exits)
   var targets = List<Size>()
   for branch in branches {
     var key = branch.sorted_by(place => (place.step, place.offset))

@@ -11,11 +11,14 @@ type Stretch { lanes: List<Lane>, halves: Halves }
 type Halves = whole | split(below: Stretch, middle: Nat, above: Stretch)
 
 // The ranges with one stride that cover a stretch. There's a group for each remainder.
-data Lane { stride: Stride, groups: Map<Nat, Size> }
+data Lane { stride: Stride, groups: Map<Remainder, Size> }
 data Stride { step: Nat, width: Size }
 
+// A remainder that fits in a word is worked out and looked up without allocating.
+type Remainder = small(u64) | large(Nat)
+
 // A range, in the form that it's filed in. `end` is one more than its last number.
-data Entry { first: Nat, end: Nat, stride: Stride, remainder: Nat }
+data Entry { first: Nat, end: Nat, stride: Stride, remainder: Remainder }
 
 // Returns the index, and the positions of the ranges in each of its groups.
 pub fn build(ranges: [Range]) -> (RangeIndex, List<List<Size>>) {
@@ -41,12 +44,13 @@ fn entry_for(range: Range) -> Entry {
   }
 }
 
-fn remainder_of(number: Nat, step: Nat) -> Nat {
+fn remainder_of(number: Nat, step: Nat) -> Remainder {
   if number.to_u64() is some(small) and step.to_u64() is some(divisor) {
-    return Nat.from_u64(small % divisor)
+    return :small(small % divisor)
   }
 
-  (number.div_rem(step) else panic("a step is never 0")).remainder
+  remainder = (number.div_rem(step) else panic("a step is never 0")).remainder
+  if remainder.to_u64() is some(small) { :small(small) } else { :large(remainder) }
 }
 
 // Files the members in the stretch that runs from the first bound to just before the last.

@@ -92,3 +92,12 @@ pub fn TextExit.after(self, count: Size) -> Place {
   if count == @text.size { return Place { step: @next } }
   Place { step: @from.step, offset: @from.offset + count }
 }
+
+// Returns false only if no route from this step starts with a digit.
+pub fn Routes.may_take_digit(self, step: Size) -> Bool {
+  match @steps[step] {
+    :end => false
+    :text(text, _) => text[0].is_digit()
+    :number(_, _) | :fork(_) => true
+  }
+}
