@@ -1,6 +1,6 @@
 // Sorts out where a name can go from a set of places, so that finding its way takes about the same
 // time however many places there are.
-import ./range_index { RangeIndex }
+import ./range_index { Entry, RangeIndex }
 import ./routes { Exits, Place, Routes, TextExit }
 import ./syntax { digits }
 
@@ -21,9 +21,9 @@ pub data Move { branch: Size, to: Size }
 pub fn build(routes: Routes, exits: Exits) -> (Junction, List<List<Place>>) {
   var numbers: RangeIndex? = none, branches = List<List<Place>>(), labels = List<Label>()
   if not exits.numbers.is_empty() {
-    (index, groups) = range_index.build(exits.numbers.map(exit => copy exit.range))
+    (index, groups) = range_index.build(exits.numbers.map(exit => Entry(exit.range, exit.next)))
     numbers = index
-    branches = groups.map(group => group.map(at => Place { step: exits.numbers[at].next }))
+    branches = groups.map(group => group.map(step => Place { step }))
   }
 
   for _, alike in exits.texts.group_by(exit => exit.text[0]) {

@@ -17,31 +17,61 @@ data Stride { step: Nat, width: Size }
 // A remainder that fits in a word is worked out and looked up without allocating.
 type Remainder = small(u64) | large(Nat)
 
-// A range, in the form that it's filed in. `end` is one more than its last number.
-data Entry { first: Nat, end: Nat, stride: Stride, remainder: Remainder }
+// A range in the form that it's filed in, and a tag for the caller to know it by. `end` is one more
+// than its last number.
+pub type Entry { first: Nat, end: Nat, stride: Stride, remainder: Remainder, tag: Size }
 
-// Returns the index, and the positions of the ranges in each of its groups.
-pub fn build(ranges: [Range]) -> (RangeIndex, List<List<Size>>) {
-  entries = ranges.map(range => entry_for(range))
-  var distinct = Set.of([Nat.zero()])
+pub fn Entry.new(range: Range, tag: Size) -> Entry {
+  Entry {
+    first: range.first,
+    end: range.last.add(Nat.from_u64(1)),
+    stride: Stride { step: range.step, width: range.padding() },
+    remainder: remainder_of(range.first, range.step),
+    tag,
+  }
+}
+
+// Returns the index, and the tags in each of its groups.
+pub fn build(take given: List<Entry>) -> (RangeIndex, List<List<Size>>) {
+  entries = merged(given)
+  var bounds: List<Nat> = [Nat.zero()], groups = List<List<Size>>()
   for entry in entries {
-    distinct.add(entry.first)
-    distinct.add(entry.end)
+    bounds.push(entry.first)
+    bounds.push(entry.end)
   }
 
-  var bounds = distinct.into_list(), groups = List<List<Size>>()
   bounds.sort_with((a, b) => a.compare(b) < 0)
+  bounds.dedup()
   root = file(entries, List.filled_by(entries.size, at => Size(at)), bounds, edit groups)
   (RangeIndex { end: bounds[bounds.size - 1], root }, groups)
 }
 
-fn entry_for(range: Range) -> Entry {
-  Entry {
-    first: range.first,
-    end: range.last.add(Nat.from_u64(1)),
-    stride: Stride { step: range.step, width: range.width },
-    remainder: remainder_of(range.first, range.step),
+// Joins overlapping ranges that have the same tag, so that a number is found in fewer groups.
+fn merged(take entries: List<Entry>) -> List<Entry> {
+  entries.sort_with((a, b) => if a.tag == b.tag {
+    a.first.compare(b.first) < 0
+  } else {
+    a.tag < b.tag
+  })
+
+  var joined = List<Entry>()
+  for entry in take entries {
+    if edit joined.last() is some(last) and last.runs_into(entry) {
+      if last.end.compare(entry.end) < 0 { last.end = entry.end }
+    } else {
+      joined.push(entry)
+    }
   }
+
+  joined
+}
+
+fn Entry.runs_into(self, later: Entry) -> Bool {
+  @tag == later.tag
+    and @stride == later.stride
+    and @remainder == later.remainder
+    and @first.compare(later.first) <= 0
+    and @end.compare(later.first) >= 0
 }
 
 fn remainder_of(number: Nat, step: Nat) -> Remainder {
@@ -86,7 +116,7 @@ fn lanes_for(entries: [Entry], members: [Size], edit groups: List<List<Size>>) -
     var lane = Lane { stride, groups: Map() }
     for remainder, group in alike.group_by(at => entries[at].remainder) {
       lane.groups[remainder] = groups.size
-      groups.push(group)
+      groups.push(group.map(at => entries[at].tag))
     }
 
     lanes.push(lane)

@@ -1,6 +1,11 @@
+// Tags each range with its position, divided by `per_tag`.
+fn indexed(texts: [Text], per_tag: Int = 1) -> (RangeIndex, List<List<Size>>) {
+  build(List.filled_by(texts.size, at => Entry(ranges.parse(texts[at]), at / per_tag)))
+}
+
 // Returns the positions of the ranges that have the number.
 fn found(texts: [Text], digits: Str) -> List<Size> {
-  (index, groups) = build(texts.map(text => ranges.parse(text)))
+  (index, groups) = indexed(texts)
   index.groups_with(digits).flat_map(group => groups[group]).sorted()
 }
 
@@ -12,7 +17,7 @@ test "a number is found in just the ranges that count to it" (drawn: [(u8, u8, u
     counted.push(List.filled_by(length / step + 1, at => (first + at * step).zero_pad(width)))
   }
 
-  (index, groups) = build(texts.map(text => ranges.parse(text)))
+  (index, groups) = indexed(texts)
   for number in 0..520 {
     for digits in ["{number}", number.zero_pad(2), number.zero_pad(3)] {
       positions = List.filled_by(texts.size, at => Size(at))
@@ -31,7 +36,16 @@ test "numbers and steps may be larger than a machine word" {
 }
 
 test "a thousand ranges that overlap are found in a few groups" {
-  (index, groups) = build(List.filled_by(1000, at => ranges.parse("{at}-{5000 + at}")))
+  (index, groups) = indexed(List.filled_by(1000, at => "{at}-{5000 + at}"))
   expect index.groups_with("998").sum(group => groups[group].size) == 999
   expect index.groups_with("998").size <= 12
+}
+
+test "ranges with one tag are joined where they overlap, and nowhere else" {
+  (index, _) = indexed(List.filled_by(1000, at => "{at}-{5000 + at}"), per_tag: 1000)
+  expect index.groups_with(each("0", "998", "5999")).size == 1
+
+  (apart, _) = indexed(["1-9", "2-4", "11-15/2", "14-20/2", "018-030/2"], per_tag: 5)
+  expect apart.groups_with(each("9", "15", "16", "20", "030")).size == 1
+  expect apart.groups_with(each("10", "12", "17", "22", "016")).is_empty()
 }

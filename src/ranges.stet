@@ -108,6 +108,11 @@ pub fn is_padded(digits: Str, width: Size) -> Bool {
   digits.size == width or (digits.size > width and (digits.size == 1 or digits[0] != '0'))
 }
 
+// The width that its numbers are padded to, which is 1 if none of them needs a leading zero.
+pub fn Range.padding(self) -> Size {
+  if @first.decimal().size < @width { @width } else { 1 }
+}
+
 // Returns how many numbers the range has.
 pub fn Range.count(self) -> Nat {
   claim result.value() == @exact_count()
