@@ -1,9 +1,11 @@
 // Finds which of many ranges have a number, without trying them all. It's a segment tree: each
 // range is filed under the few largest stretches of numbers that it covers whole. Ranges that are
 // filed together form a group, and an answer is a few groups, however many ranges are in them.
+part proofs/range_index
+
 import big { Nat }
 import system
-import ./ranges { Range }
+import ./ranges { Number, Range, is_number }
 
 pub type RangeIndex { end: Nat, root: Stretch }
 
@@ -12,16 +14,61 @@ type Halves = whole | split(below: Stretch, middle: Nat, above: Stretch)
 
 // The ranges with one stride that cover a stretch. There's a group for each remainder.
 data Lane { stride: Stride, groups: Map<Remainder, Size> }
-data Stride { step: Nat, width: Size }
+
+type Stride { step: Nat, width: Size }
+  claim @step.value() > 0
 
 // A remainder that fits in a word is worked out and looked up without allocating.
 type Remainder = small(u64) | large(Nat)
 
 // A range in the form that it's filed in, and a tag for the caller to know it by. `end` is one more
 // than its last number.
-pub type Entry { first: Nat, end: Nat, stride: Stride, remainder: Remainder, tag: Size }
+pub type Entry {
+  first: Nat,
+  end: Nat,
+  stride: Stride,
+  remainder: Remainder,
+  pub readonly tag: Size,
+}
+
+pub spec fn Entry.has(self, digits: [u8]) -> Bool {
+  number = value_of_digits(digits, 10)
+  is_number(digits) and @spans(number) and @stride.fits(digits, @remainder)
+}
+
+// Whether `groups_with` returns this group for these digits.
+pub spec fn RangeIndex.finds(self, group: Int, digits: [u8]) -> Bool {
+  number = value_of_digits(digits, 10)
+  is_number(digits) and number < @end.value() and any_finds(@root.path(number), group, digits)
+}
+
+// Whether the groups that it finds have the tags of just the entries that have these digits.
+pub spec fn RangeIndex.is_right_for(
+  self,
+  digits: [u8],
+  entries: [Entry],
+  groups: [List<Size>],
+) -> Bool {
+  (every group: Size {
+    if @finds(group, digits) { group < groups.size }
+  })
+    and every tag: Size {
+      (any group in 0..groups.size { @finds(group, digits) and groups[group].has(tag) })
+        == has_tagged(entries, tag, digits)
+    }
+}
+
+pub spec fn has_tagged(entries: [Entry], tag: Int, digits: [u8]) -> Bool {
+  any entry in entries { entry.tag == tag and entry.has(digits) }
+}
 
 pub fn Entry.new(range: Range, tag: Size) -> Entry {
+  claim result.tag == tag
+  claim every digits: List<u8> { result.has(digits) == range.includes(digits) } by {
+    spec number = Number { value: value_of_digits(digits, 10) }
+    same_remainder(number.value, range.first.value(), range.step.value())
+  }
+
   Entry {
     first: range.first,
     end: range.last.add(Nat.from_u64(1)),
@@ -33,48 +80,69 @@ pub fn Entry.new(range: Range, tag: Size) -> Entry {
 
 // Returns the index, and the tags in each of its groups.
 pub fn build(take given: List<Entry>) -> (RangeIndex, List<List<Size>>) {
+  claim every digits: List<u8> { result.0.is_right_for(digits, old given, result.1) }
+
   entries = merged(given)
-  var bounds: List<Nat> = [Nat.zero()], groups = List<List<Size>>()
-  for entry in entries {
-    bounds.push(entry.first)
-    bounds.push(entry.end)
+  var cuts = List<Nat>(), end = Nat.zero(), groups = List<List<Size>>()
+  for at, entry in entries {
+    invariant every earlier in entries[..at] { earlier.end.value() <= end.value() }
+
+    cuts.push(entry.first)
+    cuts.push(entry.end)
+    if entry.end.compare(end) > 0 { end = entry.end }
   }
 
-  bounds.sort_with((a, b) => a.compare(b) < 0)
-  bounds.dedup()
-  root = file(entries, List.filled_by(entries.size, at => Size(at)), bounds, edit groups)
-  (RangeIndex { end: bounds[bounds.size - 1], root }, groups)
+  cuts.retain(cut => not cut.is_zero() and cut != end)
+  cuts.sort_with((a, b) => a.compare(b) < 0)
+  cuts.dedup()
+  root = file(entries, Nat.zero(), end, cuts, edit groups)
+  index = RangeIndex { end, root }
+  prove every digits: List<u8> { index.is_right_for(digits, old given, groups) } by {
+    filed_is_right(index, digits, old given, entries, groups)
+  }
+
+  (index, groups)
 }
 
 // Joins overlapping ranges that have the same tag, so that a number is found in fewer groups.
-fn merged(take entries: List<Entry>) -> List<Entry> {
-  entries.sort_with((a, b) => if a.tag == b.tag {
-    a.first.compare(b.first) < 0
-  } else {
-    a.tag < b.tag
-  })
+fn merged(take entries: List<Entry>) -> List<Frozen<Entry>> {
+  claim every digits: List<u8> { are_alike(result, old entries, digits) }
 
-  var joined = List<Entry>()
-  for entry in take entries {
-    if edit joined.last() is some(last) and last.runs_into(entry) {
-      if last.end.compare(entry.end) < 0 { last.end = entry.end }
+  entries.sort_with((a, b) => a.is_before(b))
+  var joined = List<Frozen<Entry>>()
+  for at, entry in entries {
+    invariant every digits: List<u8> { are_alike(joined, entries[..at], digits) }
+
+    if joined.last() is some(last) and last.joined_with(entry) is some(both) {
+      joined[joined.size - 1] = Frozen.of(both)
     } else {
-      joined.push(entry)
+      joined.push(Frozen.of(entry))
     }
   }
 
   joined
 }
 
-fn Entry.runs_into(self, later: Entry) -> Bool {
-  @tag == later.tag
-    and @stride == later.stride
-    and @remainder == later.remainder
-    and @first.compare(later.first) <= 0
-    and @end.compare(later.first) >= 0
+fn Entry.is_before(self, other: Entry) -> Bool {
+  if @tag == other.tag { @first.compare(other.first) < 0 } else { @tag < other.tag }
+}
+
+fn Entry.joined_with(self, later: Entry) -> Entry? {
+  claim if result is some(both) {
+    both.tag == @tag == later.tag
+      and every digits: List<u8> { both.has(digits) == (@has(digits) or later.has(digits)) }
+  }
+
+  if @tag != later.tag or @stride != later.stride or @remainder != later.remainder { return none }
+  if @first.compare(later.first) > 0 or @end.compare(later.first) < 0 { return none }
+  Entry { ..self, end: if @end.compare(later.end) < 0 { later.end } else { @end } }
 }
 
 fn remainder_of(number: Nat, step: Nat) -> Remainder {
+  claim step.value() > 0
+    and result.is_canonical()
+    and result.value() == number.value() % step.value()
+
   if number.to_u64() is some(small) and step.to_u64() is some(divisor) {
     return :small(small % divisor)
   }
@@ -83,50 +151,86 @@ fn remainder_of(number: Nat, step: Nat) -> Remainder {
   if remainder.to_u64() is some(small) { :small(small) } else { :large(remainder) }
 }
 
-// Files the members in the stretch that runs from the first bound to just before the last.
+// Files the entries in the stretch that runs from `start` to just before `end`. The cuts are the
+// places between those where an entry starts or ends, in order.
 fn file(
-  entries: [Entry],
-  members: [Size],
-  bounds: [Nat],
+  entries: [Frozen<Entry>],
+  start: Nat,
+  end: Nat,
+  cuts: [Nat],
   edit groups: List<List<Size>>,
 ) -> Stretch {
-  start = bounds[0]
-  end = bounds[bounds.size - 1]
-  lanes = lanes_for(entries, members.filter(at => entries[at].covers(start, end)), edit groups)
-  others = members.filter(at => entries[at].covers_part(start, end))
+  claim (old groups).is_prefix_of(groups)
+  claim result.holds(entries, start.value(), end.value(), groups)
+
+  covering = entries.filter(entry => entry.covers(start, end))
+  lanes = lanes_for(covering, edit groups)
+  others = entries.filter(entry => entry.overlaps(start, end) and not entry.covers(start, end))
   if others.is_empty() { return Stretch { lanes, halves: :whole } }
 
-  half = bounds.size / 2
-  below = file(entries, others, bounds[..half + 1], edit groups)
-  above = file(entries, others, bounds[half..], edit groups)
-  Stretch { lanes, halves: :split(below, bounds[half], above) }
+  half = cuts.size / 2
+  spec after_lanes = groups
+  below = file(others, start, cuts[half], cuts[..half], edit groups)
+  spec after_below = groups
+  above = file(others, cuts[half], end, cuts[half + 1..], edit groups)
+  stretch = Stretch { lanes, halves: :split(below, cuts[half], above) }
+  proof split_holds(
+    stretch, entries, covering, others, start, end, after_lanes, after_below, groups,
+  )
+  stretch
 }
 
 fn Entry.covers(self, start: Nat, end: Nat) -> Bool {
   @first.compare(start) <= 0 and @end.compare(end) >= 0
 }
 
-fn Entry.covers_part(self, start: Nat, end: Nat) -> Bool {
-  @first.compare(end) < 0 and @end.compare(start) > 0 and not @covers(start, end)
+fn Entry.overlaps(self, start: Nat, end: Nat) -> Bool {
+  @first.compare(end) < 0 and @end.compare(start) > 0
 }
 
-fn lanes_for(entries: [Entry], members: [Size], edit groups: List<List<Size>>) -> List<Lane> {
+fn lanes_for(entries: [Frozen<Entry>], edit groups: List<List<Size>>) -> List<Lane> {
+  claim (old groups).is_prefix_of(groups) and have_just(result, entries, groups)
+
   var lanes = List<Lane>()
-  for stride, alike in members.group_by(at => entries[at].stride) {
-    var lane = Lane { stride, groups: Map() }
-    for remainder, group in alike.group_by(at => entries[at].remainder) {
-      lane.groups[remainder] = groups.size
-      groups.push(group.map(at => entries[at].tag))
+  by_stride = entries.group_by(entry => entry.stride)
+  for stride, alike in by_stride {
+    invariant (old groups).is_prefix_of(groups)
+    invariant every entry in entries {
+      _rest.has(entry.stride) or any lane in lanes { lane.has(entry, groups) }
     }
 
-    lanes.push(lane)
+    invariant every lane in lanes { lane.has_only(entries, groups) }
+
+    lanes.push(lane_for(stride, alike, edit groups))
   }
 
   lanes
 }
 
+fn lane_for(stride: Stride, entries: [Frozen<Entry>], edit groups: List<List<Size>>) -> Lane {
+  proved require every entry in entries { entry.stride == stride }
+  claim (old groups).is_prefix_of(groups)
+  claim every entry in entries { result.has(entry, groups) }
+  claim result.has_only(entries, groups)
+
+  var lane = Lane { stride, groups: Map() }
+  by_remainder = entries.group_by(entry => entry.remainder)
+  for remainder, alike in by_remainder {
+    invariant lane.stride == stride and (old groups).is_prefix_of(groups)
+    invariant every entry in entries { _rest.has(entry.remainder) or lane.has(entry, groups) }
+    invariant lane.has_only(entries, groups)
+
+    lane.groups[remainder] = groups.size
+    groups.push(alike.map(entry => entry.tag))
+  }
+
+  lane
+}
+
 // Returns the groups of the ranges that have this number, padded as it is here.
 pub fn RangeIndex.groups_with(self, digits: Str) -> List<Size> {
+  claim every group: Size { result.has(group) == @finds(group, digits) }
+
   var found = List<Size>()
   number = Nat.parse_decimal(digits, system.no_limit) else return found
   if number.compare(@end) < 0 { @root.search(digits, number, edit found) }
@@ -134,11 +238,17 @@ pub fn RangeIndex.groups_with(self, digits: Str) -> List<Size> {
 }
 
 fn Stretch.search(self, digits: Str, number: Nat, edit found: List<Size>) {
-  for lane in @lanes {
-    if ranges.is_padded(digits, lane.stride.width)
-        and lane.groups.get(remainder_of(number, lane.stride.step)) is some(group) {
-      found.push(group)
+  proved require is_number(digits) and number.value() == value_of_digits(digits, 10)
+  claim every group: Size {
+    found.has(group) == ((old found).has(group) or any_finds(@path(number.value()), group, digits))
+  }
+
+  for at, lane in @lanes {
+    invariant every group: Size {
+      found.has(group) == ((old found).has(group) or any_finds(@lanes[..at], group, digits))
     }
+
+    if lane.group_with(digits, number) is some(group) { found.push(group) }
   }
 
   :split(below, middle, above) = @halves else return
@@ -147,4 +257,19 @@ fn Stretch.search(self, digits: Str, number: Nat, edit found: List<Size>) {
   } else {
     above.search(digits, number, edit found)
   }
+}
+
+fn Lane.group_with(self, digits: Str, number: Nat) -> Size? {
+  proved require is_number(digits) and number.value() == value_of_digits(digits, 10)
+  claim every group: Size { (result == group) == @finds(group, digits) }
+
+  if not ranges.is_padded(digits, @stride.width) { return none }
+  remainder = remainder_of(number, @stride.step)
+  prove every other, _ in @groups {
+    if @stride.fits(digits, other) { other == remainder }
+  } by {
+    one_form(other, remainder)
+  }
+
+  @groups.get(remainder)
 }

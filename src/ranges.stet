@@ -11,6 +11,9 @@ pub type Range {
 }
   claim @first.value() <= @last.value() and @step.value() > 0
 
+// Lets a claim be about every number, however large.
+pub spec data Number { value: Int }
+
 // How many of first, first + step, first + 2 * step and so on aren't past the last.
 pub spec fn Range.exact_count(self) -> Int {
   claim result >= 1
@@ -46,7 +49,7 @@ fn parse_number(digits: Str) -> Nat {
   Nat.parse_decimal(digits, system.no_limit) else fail Flaw.malformed
 }
 
-spec fn is_number(digits: [u8]) -> Bool {
+pub spec fn is_number(digits: [u8]) -> Bool {
   digits.size > 0 and every digit in digits { '0' <= digit <= '9' }
 }
 
@@ -105,11 +108,26 @@ pub fn padded(number: Nat, width: Size) -> Text {
 
 // Whether a number has just the leading zeros that this width gives it.
 pub fn is_padded(digits: Str, width: Size) -> Bool {
+  claim if is_number(digits) {
+    result == (digits.bytes == zero_padded(value_of_digits(digits, 10), width))
+  } by {
+    padding_restores(digits.bytes)
+    one_decimal(digits.bytes)
+  }
+
   digits.size == width or (digits.size > width and (digits.size == 1 or digits[0] != '0'))
 }
 
 // The width that its numbers are padded to, which is 1 if none of them needs a leading zero.
 pub fn Range.padding(self) -> Size {
+  claim every number: Number {
+    if number.value >= @first.value() {
+      zero_padded(number.value, result) == zero_padded(number.value, @width)
+    }
+  } by {
+    larger_is_longer(@first.value(), number.value)
+  }
+
   if @first.decimal().size < @width { @width } else { 1 }
 }
 
@@ -191,4 +209,11 @@ proof fn padding_restores(digits: [u8]) {
     padding_restores(digits[1..])
     leading_zeros_add_nothing(digits[..1], digits[1..])
   }
+}
+
+proof fn larger_is_longer(small: Int, large: Int) {
+  require 0 <= small <= large
+  claim decimal(small).size <= decimal(large).size
+
+  if small >= 10 { larger_is_longer(small / 10, large / 10) }
 }
