@@ -1,7 +1,7 @@
 // Sorts out where a name can go from a set of places, so that finding its way takes about the same
 // time however many places there are.
 import ./range_index { Entry, RangeIndex }
-import ./routes { Exits, Place, Routes, TextExit }
+import ./routes { Exits, Place, Routes }
 import ./syntax { digits }
 
 // Its branches are numbered. First come the groups of `numbers`, and then the labels.
@@ -26,26 +26,15 @@ pub fn build(routes: Routes, exits: Exits) -> (Junction, List<List<Place>>) {
     branches = groups.map(group => group.map(step => Place { step }))
   }
 
-  for _, alike in exits.texts.group_by(exit => exit.text[0]) {
-    text = shared_start(alike)
+  by_first_byte = exits.texts.group_by(place => routes.text_at(place)[0])
+  for alike in by_first_byte.values() + exits.unopened.map(place => [place]) {
+    (text, places) = routes.past_shared_text(alike)
     labels.push(Label { text, branch: branches.size })
-    branches.push(alike.map(exit => exit.after(text.size)))
-  }
-
-  for place in exits.unopened {
-    labels.push(Label { text: [], branch: branches.size })
-    branches.push([place])
+    branches.push(places)
   }
 
   splits_digits = exits.numbers.any(exit => routes.may_take_digit(exit.next))
   (Junction { is_end: exits.is_end, numbers, splits_digits, labels }, branches)
-}
-
-fn shared_start(exits: [TextExit]) -> [u8] {
-  var text = exits[0].text
-  for exit in exits { text = text.common_prefix(exit.text) }
-
-  text
 }
 
 pub fn Junction.moves(self, name: Str, from: Size) -> List<Move> {

@@ -5,7 +5,8 @@ fn spelled(routes: Routes, place: Place) -> List<Text> {
   exits = routes.exits([place], Int.max_value())
   var names: List<Text> = if exits.is_end { [""] } else { [] }
   for exit in exits.texts {
-    for rest in spelled(routes, exit.after(1)) { names.push("{Char(exit.text[0])}{rest}") }
+    first = routes.text_at(exit)[..1]
+    for rest in spelled(routes, routes.after(exit, first)) { names.push("{Char(first[0])}{rest}") }
   }
 
   for exit in exits.numbers {
