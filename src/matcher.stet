@@ -1,16 +1,20 @@
 // Tests whether any of many patterns stands for a name, without expanding them or trying each one.
 // It follows all of their routes at once. A state is a set of places that a name can reach
 // together, and its junction is built when a name first gets there, and kept for later ones.
-import ./junction { Junction }
+part proofs/matcher
+
+import ./junction { Junction, Move }
 import ./matching { stands_for }
 import ./routes { Place, Routes }
 import ./syntax { Node }
 
 // A long bracket can be in many states, and building it into all of their junctions would take too
 // long. So it's a state of its own, until enough names have come to a junction to pay for that.
-const length_per_visit = 32
+const most_choices_at_first = 32
+const growth = 4
 
 // The states are forgotten when they weigh too much. A place weighs 1.
+const branch_weight = 3
 const state_weight = 16
 const least_room = 1_000_000
 const room_per_step = 32
@@ -18,86 +22,160 @@ const room_per_step = 32
 pub type Matcher {
   pub readonly patterns: ProofOnly<List<Node>>,
   routes: Routes,
-  states: Map<List<Place>, State?>,
-  weight: Int,
+  states: Set<List<Place>>,  // The first is where every name starts.
+  stops: List<Stop?>,        // There's one for each state, once it's been built.
+  weight: Int = 0,
 }
+  claim every name: List<u8> {
+    @routes.any_spells(@routes.starts, name, 0) == any_stands_for(@patterns, name)
+  }
+  claim @states.size == @stops.size > 0 and identical(@states.keys()[0], @routes.starts)
+  claim every at, built in @stops {
+    if built is some(stop) { stop.is_for(@routes, @states.keys()[at], @states.keys()) }
+  }
 
-type State {
+type Stop {
   junction: Junction,
+  branches: ProofOnly<List<List<Place>>>,
   targets: List<Size>,  // The position of the state that each branch leads to.
-  longest: Int,         // Longer brackets were left unopened.
-  unopened: Size,
-  detours: Int = 0,
+  longest: Int,         // Brackets with more choices were left unopened.
+  has_unopened: Bool,
+  visit_count: Int = 0,
 }
 
 // A state that the name has reached, and how much of the name that took.
 data Visit { state: Size, from: Size }
 
+pub spec fn any_stands_for(patterns: [Node], name: [u8]) -> Bool {
+  any pattern in patterns { stands_for(pattern, name) }
+}
+
 pub fn Matcher.new(patterns: [Node]) -> Matcher {
   claim identical(result.patterns, patterns)
 
   routes = Routes(patterns)
-  Matcher {
-    patterns: proof_only(patterns),
-    states: Map.of_pairs([(routes.starts, none)]),
-    routes,
-    weight: 0,
-  }
+  Matcher { patterns: proof_only(patterns), states: only(routes.starts), stops: [none], routes }
 }
 
-// The name has to be in lower case.
+fn only(places: List<Place>) -> Set<List<Place>> {
+  claim result.size == 1 and identical(result.keys()[0], places)
+
+  var states = Set<List<Place>>()
+  states.add(places)
+  states
+}
+
 pub fn Matcher.matches(edit self, name: Str) -> Bool {
-  claim result == any pattern in @patterns { stands_for(pattern, name) }
+  claim result == any_stands_for(@patterns, name)
   claim identical(@patterns, old @patterns)
 
   if @routes.starts.is_empty() { return false }
-  if @weight > least_room + room_per_step * @routes.step_count() {
-    @states = Map.of_pairs([(@routes.starts, none)])
-    @weight = 0
-  }
+  if @weight > least_room + room_per_step * @routes.step_count() { @forget() }
 
   // Taking the visits in order brings repeats together, so that each is followed only once.
   var visits = Heap<Visit>()
   visits.push(Visit { state: 0, from: 0 }, is_before)
   while visits.pop(is_before) is some(visit) {
+    invariant identical(@patterns, old @patterns) and are_within(visits.items(), @states.size, name)
+    invariant any_succeeds(visits.items(), @routes, @states.keys(), name)
+      == any_stands_for(@patterns, name)
+
     if visits.peek() == visit { continue }
     @prepare(visit.state)
-    state = @states.value_at(visit.state) else panic("the state has been prepared")
-    if state.junction.is_end and visit.from == name.size { return true }
-    for move in state.junction.moves(name, visit.from) {
-      visits.push(Visit { state: state.targets[move.branch], from: move.to }, is_before)
-    }
+    stop = @stops[visit.state] else panic("the state has been prepared")
+    if stop.junction.is_end and visit.from == name.size { return true }
+
+    moves = stop.junction.moves(name, visit.from)
+    proof moves_succeed(stop, @routes, @states.keys(), visit, moves, name)
+    add_visits(moves, stop.targets, edit visits)
   }
 
   false
 }
 
+fn add_visits(moves: [Move], targets: [Size], edit visits: Heap<Visit>) {
+  claim every move in moves { move.branch < targets.size }
+  claim is_permutation(visits.items(), (old visits).items() + visits_for(moves, targets))
+
+  for at, move in moves {
+    invariant every done in moves[..at] { done.branch < targets.size }
+    invariant is_permutation(
+      visits.items(),
+      (old visits).items() + visits_for(moves[..at], targets),
+    )
+
+    visits.push(Visit { state: targets[move.branch], from: move.to }, is_before)
+  }
+}
+
 fn is_before(a: Visit, b: Visit) -> Bool { (a.from, a.state) < (b.from, b.state) }
 
+fn Matcher.forget(edit self) {
+  @states = only(@routes.starts)
+  @stops = [none]
+  @weight = 0
+}
+
+// Builds the state's junction if it has none, or if it's time to open longer brackets.
 fn Matcher.prepare(edit self, at: Size) {
-  var longest = length_per_visit
-  if edit @states.value_at(at) is some(state) {
-    state.detours += state.unopened
-    if state.unopened == 0 or state.detours < 4 * state.longest * state.unopened { return }
-    longest = 4 * state.longest
+  claim identical(@patterns, old @patterns) and identical(@routes, old @routes)
+  claim (old @states).keys().is_prefix_of(@states.keys())
+
+  edit stop = @stops[at] else return @build(at, most_choices_at_first)
+  stop.visit_count += 1
+  longer = growth * stop.longest
+  if stop.has_unopened and stop.visit_count >= longer { @build(at, longer) }
+}
+
+fn Matcher.build(edit self, at: Size, longest: Int) {
+  claim identical(@patterns, old @patterns) and identical(@routes, old @routes)
+  claim (old @states).keys().is_prefix_of(@states.keys())
+
+  (junction, branches, has_unopened) = sort_out(@routes, @states.key_at(at), longest)
+  spec kept = branches
+  targets = positions(branches, edit @states)
+  @weight += branch_weight * targets.size
+  while @stops.size < @states.size {
+    @weight += state_weight + @states.key_at(@stops.size).size
+    @stops.push(none)
   }
 
-  places = @states.key_at(at)
-  var exits = @routes.exits(places, longest)
-  if places.size == 1 and exits.unopened == places {
-    exits = @routes.exits(places, Int.max_value())
-  }
+  @stops[at] = Stop { junction, branches: proof_only(kept), targets, longest, has_unopened }
+}
 
-  unopened = exits.unopened.size
-  (built, branches) = junction.build(@routes, exits)
+// Returns the junction, its branches, and whether it left any bracket unopened.
+fn sort_out(routes: Routes, places: [Place], longest: Int) -> (Junction, List<List<Place>>, Bool) {
+  claim sorts_out(result.0, result.1, routes, places)
+
+  var exits = routes.exits(places, longest)
+
+  // A bracket's own state has to open it, however long it is.
+  if places.size == 1 and exits.unopened == places { exits = routes.exits(places, Int.max_value()) }
+  (built, branches) = junction.build(routes, exits)
+  (built, branches, not exits.unopened.is_empty())
+}
+
+// Returns the position of each branch among the states, and adds those that are new.
+fn positions(branches: [List<Place>], edit states: Set<List<Place>>) -> List<Size> {
+  claim (old states).keys().is_prefix_of(states.keys())
+  claim are_positions(result, branches, states.keys())
+
   var targets = List<Size>()
-  for branch in branches {
-    var key = branch.sorted_by(place => (place.step, place.offset))
-    key.dedup()
-    known = @states.size
-    targets.push(@states.position_or_insert(key, none))
-    @weight += 3 + if @states.size > known { key.size + state_weight } else { 0 }
+  for at, branch in branches {
+    invariant (old states).keys().is_prefix_of(states.keys())
+    invariant are_positions(targets, branches[..at], states.keys())
+
+    targets.push(position_of(branch, edit states))
   }
 
-  @states.value_at(at) = State { junction: built, targets, longest, unopened }
+  targets
+}
+
+fn position_of(places: List<Place>, edit states: Set<List<Place>>) -> Size {
+  claim (old states).keys().is_prefix_of(states.keys())
+  claim result < states.size and identical(states.keys()[result], places)
+
+  if states.position(places) is some(at) { return at }
+  states.add(places)
+  states.size - 1
 }

@@ -3,7 +3,7 @@ import ./model { Piece }
 // Returns those of the names that match.
 fn matched(pattern: Str, names: Str) -> Text {
   var matcher = Matcher([syntax.parse(pattern)])
-  names.words().filter(name => matcher.matches(name.lower_ascii())).join(" ")
+  names.words().filter(name => matcher.matches(name)).join(" ")
 }
 
 test "the whole name has to match, in either case" {
@@ -45,7 +45,7 @@ test "the answers are the same before a long bracket is built into a junction, a
     expect matcher.matches("n{number}c") == (number == 2)
   }
 
-  expect matcher.states.all((_, state) => (state?.unopened else 0) == 0)
+  expect not matcher.stops.any(stop => stop?.has_unopened else false)
 }
 
 test "the answers are the same after the states have been forgotten" {

@@ -32,12 +32,16 @@ pub type Entry {
 }
 
 pub spec fn Entry.has(self, digits: [u8]) -> Bool {
+  opaque
+
   number = value_of_digits(digits, 10)
   is_number(digits) and @spans(number) and @stride.fits(digits, @remainder)
 }
 
 // Whether `groups_with` returns this group for these digits.
 pub spec fn RangeIndex.finds(self, group: Int, digits: [u8]) -> Bool {
+  opaque
+
   number = value_of_digits(digits, 10)
   is_number(digits) and number < @end.value() and any_finds(@root.path(number), group, digits)
 }

@@ -20,6 +20,8 @@ pub type Routes { steps: List<Step>, pub readonly starts: List<Place> }
 
 // Whether a route from the place spells name[from..].
 pub spec fn Routes.spells(self, place: Place, name: [u8], from: Int) -> Bool {
+  opaque
+
   leads(@steps, place.step, place.offset, name, from)
 }
 
@@ -245,13 +247,17 @@ fn Routes.after(self, place: Place, text: [u8]) -> Place {
   if offset == whole.size { Place { step: next } } else { Place { step: place.step, offset } }
 }
 
-// Returns false only if no route from this step starts with a digit.
-pub fn Routes.may_take_digit(self, step: Size) -> Bool {
-  claim result or every name: List<u8> {
+// Whether no route from this step starts with a digit.
+pub spec fn Routes.refuses_digit(self, step: Size) -> Bool {
+  every name: List<u8> {
     every from in 0..name.size {
       if name[from].is_digit() { not @spells(Place { step }, name, from) }
     }
   }
+}
+
+pub fn Routes.may_take_digit(self, step: Size) -> Bool {
+  claim result or @refuses_digit(step)
 
   match @steps[step] {
     :end => false
