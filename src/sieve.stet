@@ -1,17 +1,17 @@
 // Decides which names are printed. As in DNS, names that differ only in case are the same machine.
 import ./expansion { all_names, has_in_any_case, names_of }
 import ./listing
-import ./matcher { Matcher }
 import ./matching
 import ./odometer { Odometer }
 import ./shortening { short_of, shorten }
 import ./syntax { Node }
+import ./tiers { Tiers }
 
 pub type Sieve {
   // The names that have been admitted, in lower case. The names of the smaller exclusions start
   // out here too, so that a long list of them costs one lookup for each name.
   spent: Set<Text>,
-  unlisted: Matcher,  // The other exclusions.
+  unlisted: Tiers,  // The other exclusions.
 }
 
 pub spec fn is_excluded(name: [u8], exclusions: [Node]) -> Bool {
@@ -49,7 +49,7 @@ pub spec fn is_wanted_short(short: [u8], names: [List<u8>], exclusions: [Node]) 
 }
 
 pub spec fn Sieve.blocks(self, name: Str) -> Bool {
-  @spent.has(name.lower_ascii()) or is_excluded(name, @unlisted.patterns)
+  @spent.has(name.lower_ascii()) or @unlisted.stand_for(name.lower_ascii())
 }
 
 // Whether the sieve is just as it should be after it has been given these names.
@@ -93,7 +93,7 @@ pub fn Sieve.new(exclusions: [Node], name_count: Int) -> Sieve {
     if to_list.has(at) { add_names(exclusion, edit spent) } else { unlisted.push(exclusion) }
   }
 
-  Sieve { spent, unlisted: Matcher(unlisted) }
+  Sieve { spent, unlisted: Tiers(unlisted) }
 }
 
 fn add_names(exclusion: Node, edit spent: Set<Text>) {
@@ -143,7 +143,7 @@ fn Sieve.would_refuse(edit self, name: Str) -> Bool {
   claim every other: Text { @blocks(other) == (old self).blocks(other) }
 
   key = name.lower_ascii()
-  @spent.has(key) or @unlisted.matches(key)
+  @spent.has(key) or @unlisted.any_matches(key)
 }
 
 // Returns true the first time that it's given a name, unless that name is excluded.
@@ -154,7 +154,7 @@ fn Sieve.admit(edit self, name: Str) -> Bool {
   }
 
   key = name.lower_ascii()
-  if @unlisted.matches(key) { return false }
+  if @unlisted.any_matches(key) { return false }
   @spent.put(key)
 }
 

@@ -58,3 +58,8 @@ seq -f '!rack[1-99999]-node%.0f.dc[1-99999]' 1 2 500 > down
 seq -f '!rack[1-99999]-node%.0f' 2 2 500 >> down
 timeout 30 "$PROGRAM" -s -f 'rack[1-200]-node[1-1000].dc1' - < down > out
 echo 'rack[1-200]-node[501-1000]' | cmp - out
+
+echo "an early exclusion that has the names, before many with different steps"
+seq -f 'rack[1-99999999/%.0f]-node[2-99999]' 20000 > down
+timeout 30 "$PROGRAM" 'rack[1-1000]-node[2-1000]' rack1-node1 -x - < down > out
+echo rack1-node1 | cmp - out
