@@ -52,6 +52,10 @@ An exclusion, written `!PATTERN` or `-x PATTERN`, applies to every pattern in th
 stands. It can be of any size, and doesn't count toward the limit. To exclude the hosts in a file,
 run `hostrange 'web[1-99]' -x - < down.txt`.
 
+`!` covers one word, and `-x` covers every word of the one argument that follows it. So
+`'web[1-3]' -x 'web1 web2 db9'` prints only `web3`, while `'web[1-3]' '!web1 web2 db9'` prints
+`web2`, `web3` and `db9`.
+
 ## Short names
 
 `--short` (`-s`) prints each name without its first dot and all that follows.

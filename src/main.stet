@@ -15,13 +15,13 @@ import ./words { exclusions_in_all, patterns_in_all, words_in_all }
 //   [east,west]      choices, which can nest: [db,web[1,2]]
 //   [1-20]           a range; [001-020] keeps its zeros
 //   [1-20/2]         a range with a step
-//   !PATTERN         an exclusion, which applies to all the other patterns
+//   !PATTERN         an exclusion, which applies to all the other patterns; ! covers one word
 //   -                standard input; after -x, every word of it is an exclusion
 //
 // Put patterns in single quotes, as in: hostrange 'web[01-20/2].[east,west]' '!web07.east'
 data Options {
   patterns: List<Text>,      // with none but exclusions, they're read from standard input
-  exclude: List<Text>,       // leave out these names, as !PATTERN does
+  exclude: List<Text>,       // an exclusion; -x covers every word of the one argument after it
   limit: Limit = 1_000_000,  // print nothing if there are more than N names before exclusions
   short: Bool,               // print names without their domains, as in web07; addresses stay whole
   fold: Bool,                // print patterns that stand for the names, as in web[01-06,08]

@@ -42,6 +42,19 @@ test "an exclusion applies to every pattern, before it or after it" with scenari
   })
 }
 
+test "! covers one word, and -x every word of one argument" with scenarios {
+  with_tool(() => {
+    expect run_command("'web[1-3]' -x 'web1 web2 db9'") == prints("web3")
+    expect run_command("'web[1-3]' '!web1 web2 db9'") == prints("web2 web3 db9")
+    expect run_command("'web[1-3]' -x web1 web2 db9") == prints("web2 web3 db9")
+    expect run_command("'web[1-4]' '!web1 web2 db9' -x 'web3 web4 db8'") == prints("web2 db9")
+
+    help = run_command("--help").stdout
+    expect help.contains("! covers one word")
+    expect help.contains("-x covers every word of the one argument after it")
+  })
+}
+
 test "standard input is read if the arguments are all exclusions" with scenarios {
   with_tool(() => {
     expect run_command("'!n2'", input: "n[1-3]") == prints("n1 n3")
