@@ -1,15 +1,11 @@
 # Notes
 
 ## Open questions about the spec
-- With `--short`, should an exclusion with no domain remove a short name? The ticket doesn't say.
-  For now it does, as rule 1 requires: `-s 'n[1-2].east' '!n1'` prints only `n2`. Without `--short`,
-  `!n1` doesn't match `n1.east`.
-- With `--short`, should excluding one full name remove a short name that another one shares? For
-  now it doesn't, as rule 2 requires: `-s 'n1.[east,west]' '!n1.east'` prints `n1`, for `n1.west`.
-  A tool that takes `n1` to mean `n1.east` would then reach the excluded machine.
+None.
 
 ## Rules that must always hold
 1. A name that I excluded is never printed, also when the exclusion came through `-` or `-x -`.
+   That holds however many exclusions there are, and however they're written.
    With `--short`, a name is left out if I excluded either its full name or its short one.
 2. Every other name that my patterns stand for is printed, and nothing else is. With `--short`, it's
    printed as its short name.
@@ -64,3 +60,9 @@
   isn't excluded. Each of them counts toward the limit.
 - An exclusion is never cut, so with `--short`, `!n1.west` doesn't remove `n1` or `n1.east`.
 - Only a whole name can be an address, so `--short` cuts `10.0.0.7.example` to `10`.
+- An exclusion that matches nothing gets no warning, and nor does an empty `-x -` or piped input
+  that isn't read.
+- A range in hex or of two letters isn't a mistake, so `[0a-0f]` and `[aa-ac]` are each one name.
+- A comment ends with its argument, so an argument that's just `#` doesn't hide the next ones.
+- Apart from the slow kinds that README.md names, twice as many exclusions, or a list that's twice
+  as long, take no more than about twice the time.

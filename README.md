@@ -122,12 +122,31 @@ Read the patterns from left to right, counting the names so far. The bracket tha
 innermost one that's open when the count passes the limit. If the earlier patterns have used up the
 limit exactly, the whole of the next pattern is shown.
 
-Printed names are remembered, at about 60 bytes for a short one, so a very high limit needs memory
-to match. Exclusions are expanded too where that's quicker, in up to about 200 MB. The rest are
-tried against each name, so thousands of very large ones make a large run slow.
-
 The exit code is 0 for success, 1 for a size over the limit, 2 for a mistake in a pattern or an
 option or for unreadable input, and 101 if the output couldn't be written.
+
+## Time and memory
+
+A million names take a few seconds, even with wide exclusions, long lists in them, or hundreds of
+thousands of them. Two kinds stay slow in a large run, if they have too many names to expand:
+- **Many different steps at the same place in the name,** as in `n[1-99999999/501]`,
+  `n[2-99999999/502]` and so on. Each 100 different steps add about a second for a million names.
+  Any number of exclusions can share one step.
+- **Many exclusions that overlap one another, each differently, in two or more places,** such as
+  `rack[5-700]-node[30-90]` and `rack[200-950]-node[60-400]`, or the same with a list in each
+  bracket. For a million names, 5,000 with two such ranges take about 5 s, and with three about
+  15 s. So do 200 with two lists of 300 numbers. If the names come from a list in no order, it can
+  take many minutes, so sort that first.
+
+Memory goes to three things:
+- **Printed names** are remembered, at about 60 bytes for a short one, so a very high limit needs
+  memory to match.
+- **Patterns and exclusions** are all kept, even in a run that's refused. A plain name costs about
+  250 bytes, so a list of a million takes about 300 MB in all. One with a range in it costs about
+  1,000 bytes, and one with two about 2,000. A choice in a bracket costs about 200 bytes, or 600 in
+  an exclusion. A wide range costs no more than a narrow one.
+- **Finding excluded names quickly** takes up to about 200 MB more, for expanding the smaller
+  exclusions. The second slow kind above can take as much again.
 
 ## What's proved, and what's tested
 
@@ -156,7 +175,8 @@ These are proved about patterns and errors:
 - A pattern that's accepted is read as the table above says. A range has the ends and the step that
   you wrote, and its numbers are padded to the width of the first. `[web2-web4]` is never read as a
   name, though other slips, such as `[web2-4]`, are.
-- A pattern stands for the same names when it's an exclusion, with the same padding.
+- A pattern stands for the same names when it's an exclusion, with the same padding, whether it's
+  expanded or not.
 - Once the options are read, a run is refused only if it's over the limit, if the parser refuses a
   pattern or an exclusion, or if standard input has two purposes, is a terminal or can't be read. A
   refused run doesn't exit with 0.
@@ -182,8 +202,11 @@ These are only tested:
   above, and test/fold.sh folds a million names.
 - Speed, and which exclusions are expanded. test/large.sh tries a million names, and patterns that
   are astronomically large. test/refusal.sh checks how a refusal's time grows with the pattern's
-  length, and test/exclusions.sh tries long lists of exclusions. test/short.sh shortens a million
+  length. test/exclusions.sh tries long lists of exclusions and wide ones, and
+  test/exclusion_kinds.sh writes the same exclusions in 80 ways. test/short.sh shortens a million
   names.
+
+The figures for memory, and the times of the slow kinds of exclusion, were measured by hand.
 
 The whole command is also compared with a slow model, on generated patterns, exclusions, comments
 and limits.
