@@ -58,7 +58,6 @@ pub fn build(routes: Routes, exits: Exits) -> (Junction, List<List<Place>>) {
 
   bundles = bundled(routes, exits)
   for at, bundle in bundles {
-    invariant junction.is_within(branches.size)
     invariant every name: List<u8> {
       every from in 0..=name.size {
         junction.spells(routes, branches, name, from)
@@ -84,10 +83,7 @@ fn index_numbers(routes: Routes, exits: [NumberExit]) -> (Numbers, List<List<Pla
   }
 
   var entries = List<Entry>(), splits_digits = false
-  for at, exit in exits {
-    invariant are_entries_for(entries, exits[..at])
-    invariant splits_digits or every done in exits[..at] { routes.refuses_digit(done.next) }
-
+  for exit in exits {
     entries.push(Entry(exit.range, exit.next))
     splits_digits = splits_digits or routes.may_take_digit(exit.next)
   }
@@ -156,13 +152,7 @@ pub fn Junction.moves(self, name: Str, from: Size) -> List<Move> {
   }
 
   var moves = if @numbers is some(numbers) { numbers.moves(name, from) } else { [] }
-  spec by_number = moves
-  for at, label in @labels {
-    invariant every move: Move {
-      moves.has(move)
-        == (by_number.has(move) or any_allows(@labels[..at], move.branch, name, from, move.to))
-    }
-
+  for label in @labels {
     to = from + label.text.size
     if to <= name.size and name.bytes[from..to].equals_no_case_ascii(label.text) {
       moves.push(Move { branch: label.branch, to })

@@ -98,7 +98,6 @@ fn add_visits(moves: [Move], targets: [Size], edit visits: Heap<Visit>) {
   claim is_permutation(visits.items(), (old visits).items() + visits_for(moves, targets))
 
   for at, move in moves {
-    invariant every done in moves[..at] { done.branch < targets.size }
     invariant is_permutation(
       visits.items(),
       (old visits).items() + visits_for(moves[..at], targets),
@@ -161,12 +160,7 @@ fn positions(branches: [List<Place>], edit states: Set<List<Place>>) -> List<Siz
   claim are_positions(result, branches, states.keys())
 
   var targets = List<Size>()
-  for at, branch in branches {
-    invariant (old states).keys().is_prefix_of(states.keys())
-    invariant are_positions(targets, branches[..at], states.keys())
-
-    targets.push(position_of(branch, edit states))
-  }
+  for branch in branches { targets.push(position_of(branch, edit states)) }
 
   targets
 }

@@ -68,10 +68,7 @@ pub spec fn has_tagged(entries: [Entry], tag: Int, digits: [u8]) -> Bool {
 
 pub fn Entry.new(range: Range, tag: Size) -> Entry {
   claim result.tag == tag
-  claim every digits: List<u8> { result.has(digits) == range.includes(digits) } by {
-    spec number = Number { value: value_of_digits(digits, 10) }
-    same_remainder(number.value, range.first.value(), range.step.value())
-  }
+  claim every digits: List<u8> { result.has(digits) == range.includes(digits) }
 
   Entry {
     first: range.first,
@@ -88,9 +85,7 @@ pub fn build(take given: List<Entry>) -> (RangeIndex, List<List<Size>>) {
 
   entries = merged(given)
   var cuts = List<Nat>(), end = Nat.zero(), groups = List<List<Size>>()
-  for at, entry in entries {
-    invariant every earlier in entries[..at] { earlier.end.value() <= end.value() }
-
+  for entry in entries {
     cuts.push(entry.first)
     cuts.push(entry.end)
     if entry.end.compare(end) > 0 { end = entry.end }
@@ -198,11 +193,6 @@ fn lanes_for(entries: [Frozen<Entry>], edit groups: List<List<Size>>) -> List<La
   var lanes = List<Lane>()
   by_stride = entries.group_by(entry => entry.stride)
   for stride, alike in by_stride {
-    invariant (old groups).is_prefix_of(groups)
-    invariant every entry in entries {
-      _rest.has(entry.stride) or any lane in lanes { lane.has(entry, groups) }
-    }
-
     invariant every lane in lanes { lane.has_only(entries, groups) }
 
     lanes.push(lane_for(stride, alike, edit groups))

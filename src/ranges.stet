@@ -112,7 +112,6 @@ pub fn is_padded(digits: Str, width: Size) -> Bool {
     result == (digits.bytes == zero_padded(value_of_digits(digits, 10), width))
   } by {
     padding_restores(digits.bytes)
-    one_decimal(digits.bytes)
   }
 
   digits.size == width or (digits.size > width and (digits.size == 1 or digits[0] != '0'))

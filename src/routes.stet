@@ -79,7 +79,7 @@ fn add_parts(parts: [Node], next: Size, edit steps: Set<Step>) -> Size {
 
   var first = next
   for at, part in reverse parts {
-    invariant has_grown((old steps).keys(), steps.keys()) and first < steps.size
+    // The steps from `first` on spell the parts that are done, and then go on to `next`.
     invariant is_rest_of(steps.keys(), first, parts, at, next)
 
     spec earlier = steps.keys()
@@ -97,10 +97,7 @@ fn add_choices(choices: [Node], next: Size, edit steps: Set<Step>) -> List<Size>
   claim are_routes(steps.keys(), result, choices, next)
 
   var firsts = List<Size>()
-  for at, choice in choices {
-    invariant has_grown((old steps).keys(), steps.keys())
-    invariant are_routes(steps.keys(), firsts, choices[..at], next)
-
+  for choice in choices {
     spec earlier = steps.keys()
     firsts.push(add(choice, next, edit steps))
     proof still_routes(earlier, steps.keys(), choices, next)
@@ -221,11 +218,7 @@ pub fn Routes.past_shared_text(self, places: [Place]) -> (List<u8>, List<Place>)
   }
 
   var shared = @text_at(places[0])
-  for at, place in places {
-    invariant every earlier in places[..at] { shared.is_prefix_of(text_left(@steps, earlier)) }
-
-    shared = shared.common_prefix(@text_at(place))
-  }
+  for place in places { shared = shared.common_prefix(@text_at(place)) }
 
   var after = List<Place>()
   for at, place in places {

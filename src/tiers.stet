@@ -19,11 +19,6 @@ pub fn Tiers.new(patterns: [Node]) -> Tiers {
 
   var matchers = List<Matcher>(), start = 0
   while start < patterns.size {
-    invariant 0 <= start <= patterns.size
-    invariant every name: List<u8> {
-      any_covers(matchers, name) == any_stands_for(patterns[..start], name)
-    }
-
     end = min(growth * (start + 1), patterns.size)
     matchers.push(Matcher(patterns[start..end]))
     start = end
@@ -37,10 +32,6 @@ pub fn Tiers.any_matches(edit self, name: Str) -> Bool {
   claim every other: List<u8> { @stand_for(other) == (old self).stand_for(other) }
 
   for at in 0..@matchers.size {
-    invariant @matchers.size == (old @matchers).size and every index, matcher in @matchers {
-      identical(matcher.patterns, (old @matchers)[index].patterns)
-    }
-
     invariant not any_covers((old @matchers)[..at], name)
 
     if @matchers[at].matches(name) { return true }

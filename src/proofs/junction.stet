@@ -74,18 +74,7 @@ proof fn numbers_spell(
       }
   } by {
     spec number = name[from..to]
-    prove every at, entry in entries { entry.has(number) == exits[at].range.includes(number) }
     groups_spell(routes, entries, numbers.index, groups, branches, number, name, to)
-    prove (any entry in entries {
-      entry.has(number) and routes.spells(Place { step: entry.tag }, name, to)
-    })
-      == any exit in exits {
-        exit.range.includes(number) and routes.spells(Place { step: exit.next }, name, to)
-      }
-
-    prove if not numbers.splits_digits and to < name.size and name[to].is_digit() {
-      every exit in exits { not routes.spells(Place { step: exit.next }, name, to) }
-    }
   }
 }
 
@@ -111,15 +100,5 @@ proof fn groups_spell(
   prove every at, group in groups {
     routes.any_spells(branches[at], name, to)
       == any step in group { routes.spells(Place { step }, name, to) }
-  }
-
-  prove every at, group in groups {
-    every tag in group {
-      if index.finds(at, number) { range_index.has_tagged(entries, tag, number) }
-    }
-  }
-
-  prove every entry in entries {
-    if entry.has(number) { range_index.has_tagged(entries, entry.tag, number) }
   }
 }

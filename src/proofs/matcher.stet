@@ -63,12 +63,4 @@ proof fn moves_succeed(
         == ((stop.junction.is_end and visit.from == name.size)
           or any_succeeds(visits_for(moves, stop.targets), routes, states, name))
   }
-
-  prove stop.junction.spells(routes, stop.branches, name, visit.from)
-    == visit.succeeds_in(routes, states, name)
-  prove every branch in 0..stop.targets.size {
-    every to in visit.from..=name.size {
-      if stop.junction.allows(branch, name, visit.from, to) { moves.has(Move { branch, to }) }
-    }
-  }
 }

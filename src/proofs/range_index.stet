@@ -84,13 +84,6 @@ spec fn Stretch.holds(
   }
 }
 
-proof fn same_remainder(number: Int, first: Int, step: Int) {
-  require step > 0, first >= 0
-  claim if number >= first {
-    ((number - first) % step == 0) == (number % step == first % step)
-  }
-}
-
 proof fn one_form(a: Remainder, b: Remainder) {
   claim if a.is_canonical() and b.is_canonical() and a.value() == b.value() { a == b }
 
@@ -184,9 +177,6 @@ proof fn split_holds(
   } by {
     spec is_below = number.value < middle.value()
     spec deeper = if is_below { below.path(number.value) } else { above.path(number.value) }
-    spec rest = spanning(others, number.value)
-    more_groups(deeper, rest, if is_below { after_below } else { groups }, groups)
-    prove have_just(deeper, rest, groups)
     more_lanes(stretch.lanes, deeper, entries, start, end, number.value, groups)
   }
 }

@@ -152,7 +152,5 @@ proof fn one_more_part(
     }
   } by {
     still_leads(few, more, few.size - 1, name)
-    prove parts_lead(more, parts, at, first, name, from)
-      == parts_lead(more, parts, at + 1, second, name, from)
   }
 }
