@@ -34,6 +34,7 @@ pub type Matcher {
     if built is some(stop) { stop.is_for(@routes, @states.keys()[at], @states.keys()) }
   }
 
+// What has been built for a state.
 type Stop {
   junction: Junction,
   branches: ProofOnly<List<List<Place>>>,
@@ -69,7 +70,6 @@ pub fn Matcher.matches(edit self, name: Str) -> Bool {
   claim result == any_stands_for(@patterns, name)
   claim identical(@patterns, old @patterns)
 
-  if @routes.starts.is_empty() { return false }
   if @weight > least_room + room_per_step * @routes.step_count() { @forget() }
 
   // Taking the visits in order brings repeats together, so that each is followed only once.

@@ -150,18 +150,6 @@ pub fn Range.number_at(self, index: u64) -> Text {
   padded(@first.add(@step.mul(Nat.from_u64(index))), @width)
 }
 
-// Returns true if `digits` is one of the range's numbers, with just the padding that it has there.
-pub fn Range.has(self, digits: Str) -> Bool {
-  claim result == @includes(digits)
-
-  if digits.size < @width { return false }
-  number = Nat.parse_decimal(digits, system.no_limit) else return false
-  if number.compare(@last) > 0 { return false }
-  distance = number.checked_sub(@first) else return false
-  steps = distance.div_rem(@step) else panic("a step is never 0")
-  steps.remainder.is_zero() and padded(number, @width) == digits
-}
-
 // The numbers that a range matches are just the ones that it lists.
 pub proof fn includes_its_numbers(range: Range, digits: [u8]) {
   claim range.includes(digits)
