@@ -134,9 +134,9 @@ thousands of them. Two kinds stay slow in a large run, if they have too many nam
   Any number of exclusions can share one step.
 - **Many exclusions that overlap one another, each differently, in two or more places,** such as
   `rack[5-700]-node[30-90]` and `rack[200-950]-node[60-400]`, or the same with a list in each
-  bracket. For a million names, 5,000 with two such ranges take about 5 s, and with three about
-  15 s. So do 200 with two lists of 300 numbers. If the names come from a list in no order, it can
-  take many minutes, so sort that first.
+  bracket. For a million names, 5,000 with two such ranges take about 5 s, 5,000 with three about
+  15 s, and 200 with two lists of 300 numbers about 12 s. If the names come from a list in no order,
+  it can take many minutes, so sort that list first.
 
 Memory goes to three things:
 - **Printed names** are remembered, at about 60 bytes for a short one, so a very high limit needs
