@@ -1,4 +1,5 @@
-import ./folding_model { Block }
+import ./folding_model
+import ./generators { Block }
 
 fn folded(names: Str) -> Text {
   fold(names.words().map(name => "{name}"), has_steps: false).join(" ")
@@ -35,7 +36,7 @@ test "families come as they first come up, and their lines by their first names"
 }
 
 test "the lines match the model's" (blocks: [Block], variety: u8, has_steps: Bool) {
-  names = folding_model.names_from(blocks, variety)
+  names = generators.names_from(blocks, variety)
   expect fold(names, has_steps) == folding_model.folded(names, has_steps)
 }
 

@@ -77,39 +77,3 @@ fn stepped(choices: [Text]) -> List<Text> {
 
   [choices[0]] + stepped(choices[1..])
 }
-
-// There are few of these, so that generated names often merge. Each # is a number.
-pub table Shape | text: Str {
-  three_places  | "r#-n#.#"
-  two_places    | "#.#"
-  capital       | "R#-n#.#"
-  one_place     | "n#.east"
-  no_number     | "n.east"
-}
-
-const spellings: List<Text> = "8 9 10 09 11 08 12 0 00 99 099 100 14 010".words().map(word => word)
-
-// A name for each way to choose one of the picks in each place.
-pub data Block { shape: Shape, picks: [[u8; 2]; 3] }
-
-// Makes names that differ in more than case. With a small `variety`, they have few numbers.
-pub fn names_from(blocks: [Block], variety: u8) -> List<Text> {
-  count = 2 + Int(variety) % (spellings.size - 1)
-  var names = List<Text>()
-  for block in blocks.first_items(30) {
-    for corner in 0..8 {
-      var name = ""
-      for place, piece in block.shape.text.split('#').list() {
-        if place > 0 {
-          name.add(spellings[Int(block.picks[place - 1][(corner >> (place - 1)) & 1]) % count])
-        }
-
-        name.add(piece)
-      }
-
-      if not names.any(earlier => earlier.equals_no_case_ascii(name)) { names.push(name) }
-    }
-  }
-
-  names
-}

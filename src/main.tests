@@ -1,8 +1,9 @@
 // These tests run the real main on a simulated machine.
 import big { Nat }
 import server/scenarios { CommandResult, run_command, start_command }
-import ./folding_model { Block }
-import ./model { Dotted, Piece }
+import ./folding_model
+import ./generators { Block, Dotted, Piece }
+import ./model
 
 fn with_tool(scene: fn()) { scenarios.run(main, autostart: false, scene) }
 
@@ -327,9 +328,9 @@ test "a reader that goes away ends the tool with 141" with scenarios {
 
 test "the output matches the model's" (wanted: [List<Piece>], unwanted: [List<Piece>])
     with scenarios {
-  patterns = model.patterns_from(wanted)
-  exclusions = model.patterns_from(unwanted)
-  input = (patterns + exclusions.map(exclusion => "!{exclusion}")).join("\n")
+  patterns = generators.patterns_from(wanted)
+  exclusions = generators.patterns_from(unwanted)
+  input = generators.input_with(patterns, exclusions)
   with_tool(() => {
     expect run_command("", input) == CommandResult { stdout: model.output(patterns, exclusions) }
   })
@@ -376,8 +377,8 @@ test "an exclusion counts however it's given, and a comment never does" (
   piped: Piped,
 ) with scenarios {
   // The last pattern has every name of the exclusions, so that losing any of them would show.
-  exclusions = model.patterns_from(unwanted.map(written => written.pieces))
-  patterns = model.patterns_from(wanted.map(written => written.pieces))
+  exclusions = generators.patterns_from(unwanted.map(written => written.pieces))
+  patterns = generators.patterns_from(wanted.map(written => written.pieces))
     + ["[kept,{(exclusions + ["h"]).join(",")}]"]
 
   var arguments = "", listed = "", input = ""
@@ -411,7 +412,7 @@ test "any run of arguments can be piped in at a dash instead" (
   pick: u8,
 ) with scenarios {
   words = drawn.first_items(5).map(((pieces, is_exclusion)) => {
-    "{if is_exclusion { "!" } else { "" }}{model.patterns_from([pieces])[0]}"
+    "{if is_exclusion { "!" } else { "" }}{generators.patterns_from([pieces])[0]}"
   })
 
   from = Int(cuts.0) % (words.size + 1)
@@ -432,7 +433,7 @@ test "any run of arguments can be piped in at a dash instead" (
 }
 
 test "a pattern excludes all of its own names" (pieces: List<Piece>) with scenarios {
-  pattern = model.patterns_from([pieces])[0]
+  pattern = generators.patterns_from([pieces])[0]
   with_tool(() => { expect run_command("'{pattern}' '!{pattern}'") == prints("") })
 }
 
@@ -443,7 +444,7 @@ fn underlined_in(error: Str) -> Text {
 }
 
 test "the limit and the blame match the model's" (drawn: [List<Piece>], pick: u16) with scenarios {
-  patterns = model.patterns_from(drawn)
+  patterns = generators.patterns_from(drawn)
   size = patterns.sum(pattern => model.expanded(pattern).size)
   limit = 1 + Int(pick) % (size + 1)
   with_tool(() => {
@@ -586,10 +587,10 @@ test "folded lines match the model's, and give back the same names" (
   has_steps: Bool,
 ) with scenarios {
   // A dot keeps each number short enough for the model.
-  patterns = model.patterns_from(wanted).map(pattern => pattern.replace("[", ".["))
-    + folding_model.names_from(blocks, variety)
-  exclusions = model.patterns_from(unwanted).map(pattern => pattern.replace("[", ".["))
-  input = (patterns + exclusions.map(exclusion => "!{exclusion}")).join("\n")
+  patterns = generators.patterns_from(wanted).map(pattern => pattern.replace("[", ".["))
+    + generators.names_from(blocks, variety)
+  exclusions = generators.patterns_from(unwanted).map(pattern => pattern.replace("[", ".["))
+  input = generators.input_with(patterns, exclusions)
   names = model.output(patterns, exclusions).lines().map(name => "{name}")
   with_tool(() => {
     folded = run_command(if has_steps { "-f --steps" } else { "-f" }, input)
@@ -656,9 +657,9 @@ test "short names match the model's, folded or not" (
   unwanted: [Dotted],
   has_steps: Bool,
 ) with scenarios {
-  patterns = model.dotted_from(wanted)
-  exclusions = model.dotted_from(unwanted)
-  input = (patterns + exclusions.map(exclusion => "!{exclusion}")).join("\n")
+  patterns = generators.dotted_from(wanted)
+  exclusions = generators.dotted_from(unwanted)
+  input = generators.input_with(patterns, exclusions)
   names = model.output(patterns, exclusions, is_short: true).lines().map(name => "{name}")
   with_tool(() => {
     expect run_command("-s", input) == prints(names.join(" "))

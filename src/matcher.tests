@@ -1,4 +1,5 @@
-import ./model { Piece }
+import ./generators { Piece }
+import ./model
 
 // Returns those of the names that match.
 fn matched(pattern: Str, names: Str) -> Text {
@@ -27,10 +28,10 @@ test "an astronomical pattern is matched at once" {
 }
 
 test "a name matches if any pattern expands to it" (drawn: [List<Piece>], others: [List<Piece>]) {
-  patterns = model.patterns_from(drawn)
+  patterns = generators.patterns_from(drawn)
   names = patterns.flat_map(text => model.expanded(text.lower_ascii()))
   var matcher = Matcher(patterns.map(text => syntax.parse(text)))
-  for name in names + model.patterns_from(others).flat_map(text => model.expanded(text)) {
+  for name in names + generators.patterns_from(others).flat_map(text => model.expanded(text)) {
     for near in [name.lower_ascii(), "{name.lower_ascii()}0", name[..name.size - 1].lower_ascii()] {
       expect matcher.matches(near) == names.has(near)
     }

@@ -1,66 +1,7 @@
 // A slow and obvious version of the command, which rewrites the text of valid patterns. It calls
 // nothing of the real code.
 
-// There are few pieces, so that generated patterns often stand for the same names.
-pub table Piece | text: Str {
-  letter        | "a"
-  capital       | "A"
-  zero          | "0"
-  one           | "1"
-  open          | "["
-  comma         | ","
-  close         | "]"
-  small_range   | "[0-2]"
-  wide_range    | "[9-11]"
-  padded        | "[01-10/3]"
-  range_first   | "[1-12/5,"
-  two_choices   | "[1,"
-}
-
-pub table Label | text: Str {
-  letter        | "a"
-  capital       | "A"
-  number        | "1"
-  numbers       | "[1-2,01]"
-  hosts         | "a[1-3]"
-  inner_dot     | "[A1.a,a2]"
-  outer_dots    | "[,.]a[,.]"
-}
-
-pub type Dotted = (Label, Label?, Label?)
-
-// Makes a valid pattern.
-pub fn pattern_from(pieces: [Piece]) -> Text { "h" + balanced(pieces.map(piece => piece.text)) }
-
-// Joins the pieces, skipping those that can't come next and closing what's left open.
-pub fn balanced(pieces: [Str]) -> Text {
-  var pattern = ""
-  for piece in pieces {
-    if piece is "," | "]" and open_brackets(pattern).is_empty() { continue }
-    pattern.add(piece)
-  }
-
-  closed(pattern).replace("[]", "[,]")
-}
-
-// The model expands everything, so this keeps to three patterns of a few hundred names.
-pub fn patterns_from(drawn: [List<Piece>]) -> List<Text> {
-  drawn.first_items(3).map(pieces => {
-    var count = min(pieces.size, 16)
-    while pieces[..count].count(piece => piece.text.has('-')) > 3 { count -= 1 }
-    pattern_from(pieces[..count])
-  })
-}
-
-// Makes patterns with dots. There are few labels, so that names often share a short name, and an
-// exclusion often matches a full name or a short one.
-pub fn dotted_from(drawn: [Dotted]) -> List<Text> {
-  drawn.first_items(6).map(((first, second, third)) => {
-    [first, second, third].filter_map(label => label?.text).join(".")
-  })
-}
-
-fn open_brackets(text: Str) -> List<Int> {
+pub fn open_brackets(text: Str) -> List<Int> {
   var open = List<Int>()
   for at, byte in text.bytes {
     if byte == '[' { open.push(at) }
@@ -70,7 +11,7 @@ fn open_brackets(text: Str) -> List<Int> {
   open
 }
 
-fn closed(text: Str) -> Text { text + "]".repeat(open_brackets(text).size) }
+pub fn closed(text: Str) -> Text { text + "]".repeat(open_brackets(text).size) }
 
 // Replaces the first bracket with each of its choices in turn.
 pub fn expanded(pattern: Str) -> List<Text> {

@@ -1,5 +1,5 @@
 import ./folding
-import ./folding_model { Block }
+import ./generators { Block }
 
 const three_names: List<Text> = ["web1", "web2", "db07"]
 
@@ -22,6 +22,6 @@ test "each line has to be one pattern" {
 }
 
 test "folded lines are accepted" (blocks: [Block], variety: u8, has_steps: Bool) {
-  names = folding_model.names_from(blocks, variety)
+  names = generators.names_from(blocks, variety)
   expect is_faithful(folding.fold(names, has_steps), names)
 }

@@ -1,4 +1,5 @@
-import ./model { Piece }
+import ./generators { Piece }
+import ./model
 
 // Follows every route from the place, a byte of text at a time.
 fn spelled(routes: Routes, place: Place) -> List<Text> {
@@ -20,7 +21,7 @@ fn spelled(routes: Routes, place: Place) -> List<Text> {
 }
 
 test "the routes spell just the patterns' names, in lower case" (drawn: [List<Piece>]) {
-  patterns = model.patterns_from(drawn)
+  patterns = generators.patterns_from(drawn)
   routes = Routes(patterns.map(text => syntax.parse(text)))
   expect Set.of(routes.starts.flat_map(place => spelled(routes, place)))
     == Set.of(patterns.flat_map(text => model.expanded(text.lower_ascii())))

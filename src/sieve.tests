@@ -1,4 +1,5 @@
-import ./model { Dotted, Piece }
+import ./generators { Dotted, Piece }
+import ./model
 import ./syntax
 
 // The number of names decides which exclusions are expanded, and which are matched.
@@ -9,8 +10,8 @@ test "the same names get through however the exclusions are kept" (
   unwanted_dotted: [Dotted],
   is_short: Bool,
 ) {
-  exclusions = model.patterns_from(unwanted) + model.dotted_from(unwanted_dotted)
-  patterns = model.patterns_from(wanted) + model.dotted_from(wanted_dotted) + exclusions
+  exclusions = generators.patterns_from(unwanted) + generators.dotted_from(unwanted_dotted)
+  patterns = generators.patterns_from(wanted) + generators.dotted_from(wanted_dotted) + exclusions
   var sieve = Sieve(exclusions.map(text => syntax.parse(text)), name_count: each(0, 30, 1_000_000))
   var output = ""
   for name in patterns.flat_map(pattern => model.expanded(pattern)) {

@@ -1,3 +1,4 @@
+import ./generators
 import ./model
 
 // Returns the pattern with its mistake marked, and then the message.
@@ -120,7 +121,7 @@ test "a pattern is refused just if one of its names starts with a dash, or is em
   pieces: [StartPiece],
 ) {
   set_time_limit(120s)
-  pattern = model.balanced(pieces.first_items(16).map(piece => piece.text))
+  pattern = generators.balanced(pieces.first_items(16).map(piece => piece.text))
   names = model.expanded(pattern)
   found = mistake_in(each("", "!") + pattern)
   if names.any(name => name.starts_with("-")) {
