@@ -100,3 +100,30 @@ pub fn names_from(blocks: [Block], variety: u8) -> List<Text> {
 
   names
 }
+
+pub table LineEnd | text: Str {
+  line_feed       | "\n"
+  windows         | "\r\n"
+  carriage_return | "\r"
+}
+
+// What stands between two words.
+pub type Gap =
+  | space
+  | tab
+  | new_line(LineEnd)
+  | blank_line(LineEnd)
+  | comment(LineEnd)
+  | own_comment(LineEnd, LineEnd)
+
+// Each comment has words that would change the output.
+pub fn Gap.text(self) -> Text {
+  match self {
+    :space => " "
+    :tab => "\t"
+    :new_line(end) => end.text
+    :blank_line(end) => end.text.repeat(2)
+    :comment(end) => " # !h[,0-2,a] extra{end.text}"
+    :own_comment(before, after) => "{before.text}#extra [ !h{after.text}"
+  }
+}
