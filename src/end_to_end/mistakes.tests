@@ -91,25 +91,23 @@ test "a wrong command line exits with 2" with scenarios {
   })
 }
 
-test "--fold changes nothing about a refusal" with scenarios {
-  (arguments, exit_code) =
-    each(("-l 10 'n[1-11]' '!n1'", u8(1)), ("n1 'n[2-1]'", 2), ("n1 -", 2), ("- -", 2))
-  with_tool(() => {
-    refused = run_command("-f {arguments}", input: "n2\nn[3")
-    expect refused.exit_code == exit_code and refused.stdout == ""
-    expect refused == run_command(arguments, input: "n2\nn[3")
-    if exit_code == 1 { expect refused.stderr.contains("n[1-11]") }
-  })
-}
+test "--fold and --short change nothing about a refusal" with scenarios {
+  options = each("-f", "-s", "-s -f")
+  (arguments, exit_code, shown) = each(
+    ("-l 10 'n[1-11]' '!n1'", u8(1), "n[1-11]"),
+    ("-l 10 'n[1-11].example.com'", 1, "n[1-11].example.com"),
+    ("-l 10 'n.dc[1-11]'", 1, "n.dc[1-11]"),
+    ("-l 10 'web1.dc[3-1]'", 2, "web1.dc[3-1]"),
+    ("n1 'n[2-1]'", 2, "n[2-1]"),
+    ("n1 -", 2, "n[3"),
+    ("- -", 2, "standard input"),
+  )
 
-test "--short changes nothing about a refusal" with scenarios {
-  (pattern, exit_code) =
-    each(("n[1-11].example.com", u8(1)), ("n.dc[1-11]", 1), ("web1.dc[3-1]", 2))
   with_tool(() => {
-    refused = run_command("-s -l 10 '{pattern}'")
+    refused = run_command("{options} {arguments}", input: "n2\nn[3")
     expect refused.exit_code == exit_code and refused.stdout == ""
-    expect refused.stderr.contains(pattern)
-    expect refused == run_command("-l 10 '{pattern}'")
+    expect refused.stderr.contains(shown)
+    expect refused == run_command(arguments, input: "n2\nn[3")
   })
 }
 
