@@ -21,6 +21,7 @@ test "standard input is read if the arguments are all exclusions" with scenarios
     expect run_command(each("' !n2'", "'# down\n!n2'", "'\n!n2\n'"), input: "n[1-3]")
       == prints("n1 n3")
     expect run_command("'!n2' '# none today'", input: "n[1-3]") == prints("")
+    expect run_command("'!b' '# none today'", input: "a\n") == prints("")
   })
 }
 
@@ -65,6 +66,13 @@ test "a comment ends at a carriage return" with scenarios {
   with_tool(() => {
     expect run_command("", input: "web[1-3] # all\r!web2\r") == prints("web1 web3")
     expect run_command("'web[1-3]' -x '# down\rweb2\r'") == prints("web1 web3")
+  })
+}
+
+test "standard input may have a byte order mark, tabs and mixed line ends" with scenarios {
+  with_tool(() => {
+    expect run_command("'!web4'", input: "\u{feff}web[1-4] # all\r!web2\r\nweb1.\toss[0a-0f]\n")
+      == prints("web1 web3 web1. oss0a-0f")
   })
 }
 

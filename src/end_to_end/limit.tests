@@ -23,6 +23,18 @@ test "a pattern that's over the limit prints no names, and shows its bracket" wi
   })
 }
 
+test "the error names the innermost open bracket, or a pattern that has no room" with scenarios {
+  (arguments, input, shown) = each(
+    ("-l 9 '[x,y][a[1-5],b[1-5],c]'", "", "column 8: this bracket"),
+    ("--limit 2", "a[1-2]\n# none\n  spare\n", "line 3, column 3: this pattern"),
+  )
+
+  with_tool(() => {
+    refused = run_command(arguments, input)
+    expect refused.exit_code == 1 and refused.stdout == "" and refused.stderr.contains(shown)
+  })
+}
+
 test "exclusions neither add to the size nor take from it" with scenarios {
   with_tool(() => {
     expect run_command("-l 3 'n[1-3]' '!n[2-{"9".repeat(40)}]'") == prints("n1")
@@ -69,6 +81,14 @@ test "a long pattern and an astronomical size are shortened" with scenarios {
       "  {" ".repeat(33)}{"^".repeat(43)}",
       "The full size is at least 9.99 x 10^99 names, before exclusions. --limit sets the limit.",
     ])
+  })
+}
+
+test "an astronomical size is rounded down" with scenarios {
+  with_tool(() => {
+    refused = run_command("'n[1-2]x[1-{"9".repeat(40)}]'")
+    expect refused.exit_code == 1 and refused.stdout == ""
+    expect refused.stderr.contains("at least 1.99 x 10^40")
   })
 }
 

@@ -18,6 +18,14 @@ test "a mistake in a later pattern prints no names" with scenarios {
   })
 }
 
+test "a mistake in standard input is reported ahead of the size" with scenarios {
+  with_tool(() => {
+    refused = run_command("-l 1 'n[1-5]' -", input: "# spares\nb c[001-10]\n")
+    expect refused.exit_code == 2 and refused.stdout == ""
+    expect refused.stderr.contains("line 2, column 5")
+  })
+}
+
 test "a mistake in an exclusion prints no names" with scenarios {
   with_tool(() => {
     expect run_command("n1 '!n[9-1]'")

@@ -4,6 +4,19 @@ import ../generators { Piece }
 import ../main { prints, with_tool }
 import ../model
 
+test "nested choices, steps and exclusions work together" with scenarios {
+  with_tool(() => {
+    expect run_command(
+      "'[web[01-05/2],db[,-old]].[east,west]' '!WEB03.east' DB.west web1.east",
+      input: "unread\n",
+    )
+      == prints(
+        "web01.east web01.west web03.west web05.east web05.west "
+          + "db.east db.west db-old.east db-old.west web1.east"
+      )
+  })
+}
+
 test "a name comes out once, where it first comes up" with scenarios {
   with_tool(() => {
     expect run_command("'n[3-4,1-5]' n2 n6") == prints("n3 n4 n1 n2 n5 n6")

@@ -23,6 +23,9 @@ test "a short name comes out once, for the first of its names that isn't exclude
     expect run_command("-s N2.north 'n[1-2].[east,west]' n1 n01.east") == prints("N2 n1 n01")
     expect run_command("-s n1.east n2.east N1.west '!n1.east'") == prints("n2 N1")
     expect run_command("-s n1 n2.east '!n[1-2].west'") == prints("n1 n2")
+    expect run_command(
+      "-s N2.north 'n[1-3].[east,west]' '10.0.0.[7-8].example' n01 '!n2.north' '!n1.east' '!n3'"
+    ) == prints("n1 n2 10 n01")
   })
 }
 
