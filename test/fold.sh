@@ -2,8 +2,8 @@
 # Folds the most names that the default limit allows, and very long ones. Each case needs a few
 # seconds, and the time limit only catches a change in how time grows.
 set -eu
+. "$(dirname "$0")/helpers.sh"
 
-repeat() { awk -v text="$1" -v count="$2" 'BEGIN { while (count-- > 0) printf "%s", text }'; }
 fold_names() { timeout 60 "$PROGRAM" --fold "$@"; }
 
 # The order looks random, and is the same each time.

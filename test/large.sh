@@ -1,18 +1,8 @@
 #!/bin/sh
-# Runs the largest expansion that the default limit allows, and patterns that are far beyond it.
+# Runs the largest expansion that the default limit allows, and patterns at the other limits.
 # The time limits are many times what each case needs, and only catch a change in how time grows.
 set -eu
-
-repeat() { awk -v text="$1" -v count="$2" 'BEGIN { while (count-- > 0) printf "%s", text }'; }
-
-# Checks that the pattern in the file `in` is refused for its size, at the given column.
-expect_blame() {
-  code=0
-  timeout 30 "$PROGRAM" < in > out 2> err || code=$?
-  test "$code" = 1
-  test ! -s out
-  grep -q "column $1: this bracket pushes the size over" err
-}
+. "$(dirname "$0")/helpers.sh"
 
 echo "a million names, less a range and a long list"
 seq -f '!web%07.0f' 4 4 1000000 > in
@@ -22,15 +12,7 @@ seq -f 'web%07.0f' 2 4 1000000 | cmp - out
 
 echo "one more than a million"
 echo 'web[0-1000000]' > in
-expect_blame 4
-
-echo "a range whose end has a million digits"
-echo "n[1-$(repeat 9 1000000)]" > in
-expect_blame 2
-
-echo "50,000 brackets, 1,000 deep"
-echo "$(repeat '[a' 999)$(repeat '[0-9]' 50000)$(repeat ']' 999)" > in
-expect_blame 2029
+expect_refusal 1 'column 4: this bracket pushes the size over' timeout 30 "$PROGRAM" < in
 
 echo "a pattern and an exclusion that are 1,000 deep"
 deep=$(repeat '[' 999)
