@@ -179,12 +179,6 @@ pub fn sum_of_sizes(choices: [Node]) -> Nat {
   sum
 }
 
-// Returns the node's size, or none if that's more than `room`.
-fn size_within(node: Node, room: Int) -> Int? {
-  size = try size_of(node).to_u64()
-  if size <= room { Int(size) } else { none }
-}
-
 // The first of several alternatives that doesn't fit, and the room that the earlier ones left it.
 data Overflow { at: Size, room: Int }
 
@@ -201,7 +195,7 @@ fn first_overflow(choices: [Node], room: Int) -> Overflow? {
   for at, choice in choices {
     invariant 0 <= left == room - exact_total(choices[..at])
 
-    size = size_within(choice, left) else return Overflow { at, room: left }
+    size = size_up_to(choice, left) else return Overflow { at, room: left }
     left -= size
   }
 
@@ -223,8 +217,12 @@ fn culprit(pattern: Node, room: Int) -> Span? {
   panic("the pattern is known not to fit")
 }
 
-// Returns the node's size, or none as soon as the count passes `most`.
-pub fn size_up_to(node: Node, most: Size) -> Int? {
+// Returns the node's size, or none if that's more than `most`. It stops as soon as it knows.
+pub fn size_up_to(node: Node, most: Int) -> Int? {
+  require most >= 0
+  claim (result is none) == (exact_size(node) > most)
+  claim if result is some(size) { size == exact_size(node) }
+
   running_count(node, most, inside: none) catch _ { none }
 }
 
@@ -248,7 +246,11 @@ fn running_count(node: Node, room: Int, inside: Span?) -> Int {
   if room == 0 { fail OutOfRoom { bracket: inside } }
 
   match node {
-    :text(_) | :range(_) => size_within(node, room) else fail OutOfRoom { bracket: inside }
+    :text(_) => 1
+    :range(range) => {
+      if range.count().to_u64() is some(count) and count <= room { return Int(count) }
+      fail OutOfRoom { bracket: inside }
+    }
     :sequence(parts) => {
       var product = 1
       for at, part in parts {
