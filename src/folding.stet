@@ -1,6 +1,6 @@
 // Folds names into patterns. A number is a whole run of digits, and names that differ only in their
 // numbers are a family.
-import ./brackets
+import ./folded_numbers
 import ./syntax { digits }
 
 // Returns the folded lines. The names have to be different.
@@ -71,6 +71,6 @@ fn merged(take lines: List<Text>, start: Size, has_steps: Bool) -> List<Text> {
   // Often nothing merges, and then it's quicker not to write the lines again.
   if numbers_by_rest.size == lines.size { return lines }
   numbers_by_rest.map((rest, numbers) => {
-    "{lines[0][..start]}{brackets.write(numbers, has_steps)}{rest}"
+    "{lines[0][..start]}{folded_numbers.write(numbers, has_steps)}{rest}"
   })
 }

@@ -59,15 +59,15 @@ fn place(source: Source, span: Span) -> Text {
 }
 
 fn underlined(text: Str, span: Span) -> Text {
-  before = shortened(text[..span.start], head: 0, tail: context_width)
-  marked = shortened(text[span.start..span.end], underline_width / 2, underline_width / 2)
-  after = shortened(text[span.end..], head: context_width, tail: 0)
-  excerpt = printf.replace_control_chars(before + marked + after)
-  "  {excerpt}\n  {" ".repeat(before.size)}{"^".repeat(marked.char_count())}"
+  before = excerpt(text[..span.start], head: 0, tail: context_width)
+  marked = excerpt(text[span.start..span.end], underline_width / 2, underline_width / 2)
+  after = excerpt(text[span.end..], head: context_width, tail: 0)
+  shown = printf.replace_control_chars(before + marked + after)
+  "  {shown}\n  {" ".repeat(before.size)}{"^".repeat(marked.char_count())}"
 }
 
 // Keeps a text's first and last bytes, with dots for what's between them.
-fn shortened(text: Str, head: Size, tail: Size) -> Text {
+fn excerpt(text: Str, head: Size, tail: Size) -> Text {
   if text.size <= head + "...".size + tail { return text }
   "{text.first_bytes(head)}...{text.last_bytes(tail)}"
 }

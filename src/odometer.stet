@@ -27,7 +27,8 @@ pub spec fn Odometer.remaining(self) -> [List<u8>] {
   names_of(@pattern)[@made.value..]
 }
 
-// The pattern's size has to have been checked, so that each of its ranges can be counted in a u64.
+// Any pattern will do, but `next` panics if it comes to a range with more numbers than a u64 can
+// count. A pattern whose size fits in an Int has no such range.
 pub fn Odometer.new(pattern: Node) -> Odometer {
   claim result.remaining() == names_of(pattern)
 
@@ -81,7 +82,7 @@ fn spell(node: Node, edit dials: List<Dial>, edit dials_read: Int, edit name: Te
     :text(text) => name.add(text)
     :range(range) => {
       position = read_dial(edit dials, edit dials_read, () => {
-        range.count().to_u64() else panic("the pattern's size has been checked")
+        range.count().to_u64() else panic("the range is small enough to go through")
       })
 
       name.add(range.number_at(position))

@@ -45,6 +45,9 @@ pub fn is_faithful(lines: [Text], names: [Text]) -> Bool {
     [word] = words.outside_comments(line) else return false
     if word.text != line or line.starts_with("!") or line.starts_with("-") { return false }
     pattern = syntax.parse(line) catch _ { return false }
+
+    // The size needs no check, since the loop stops at the first name that isn't missing. A range
+    // that's too large for the odometer can't be faithful either, and panics.
     for name in Odometer(pattern) {
       invariant made + _rest.remaining() == names_in_all(lines[..at + 1])
       invariant are_crossed_off(made, missing, names)
