@@ -1,6 +1,6 @@
 // Defines the list of a pattern's names, for claims to use, and ties it to the pattern's size and
 // to what the pattern matches. None of this is built.
-import ./matching { parts_span, spans, stands_for }
+import ./meaning { any_stands_for, parts_span, spans, stands_for }
 import ./ranges
 import ./sizes { exact_product, exact_size, exact_total }
 import ./syntax { Node }
@@ -76,6 +76,26 @@ pub proof fn matches_its_names(pattern: Node, name: [u8]) {
   claim stands_for(pattern, name) == has_in_any_case(names_of(pattern), name)
 
   spans_its_names(pattern, name, 0, name.size)
+}
+
+pub proof fn match_their_names(patterns: [Node], name: [u8]) {
+  claim any_stands_for(patterns, name) == has_in_any_case(all_names(patterns), name)
+
+  prove every pattern in patterns {
+    stands_for(pattern, name) == has_in_any_case(names_of(pattern), name)
+  } by {
+    matches_its_names(pattern, name)
+  }
+}
+
+pub proof fn case_is_ignored(patterns: [Node], name: [u8]) {
+  claim any_stands_for(patterns, name.lower_ascii()) == any_stands_for(patterns, name)
+
+  match_their_names(patterns, name)
+  match_their_names(patterns, name.lower_ascii())
+  prove every listed in all_names(patterns) {
+    name.equals_no_case_ascii(listed) == name.lower_ascii().equals_no_case_ascii(listed)
+  }
 }
 
 proof fn spans_its_names(node: Node, name: [u8], from: Int, to: Int) {

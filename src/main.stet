@@ -3,10 +3,11 @@ import cli
 import io
 import ./expansion { all_names, has_in_any_case, has_leading_dash }
 import ./folding
+import ./meaning { any_stands_for }
 import ./odometer { Odometer }
 import ./readback { is_one_pattern, names_in, names_in_all }
-import ./request { Refusal, Request, Role, any_covers, has_mistake }
-import ./sieve { Sieve, is_excluded, is_wanted_short, offered, one_more_name, passed }
+import ./request { Refusal, Request, Role, any_word_stands_for, has_mistake }
+import ./sieve { Sieve, is_wanted_short, offered, one_more_name, passed }
 import ./sizes { Limit }
 import ./words { exclusions_in_all, patterns_in_all, words_in_all }
 
@@ -209,7 +210,7 @@ spec fn printed_lines() -> [List<u8>] { Console.print.calls.map(call => call.arg
 
 fn print_names(wanted: Request, is_short: Bool) {
   claim printed_lines() == passed(all_names(wanted.patterns), wanted.exclusions, is_short)
-  claim before Console.print(line) { not is_excluded(line, wanted.exclusions) }
+  claim before Console.print(line) { not any_stands_for(wanted.exclusions, line) }
   claim before Console.print(line) { not line.starts_with("-") and not line.is_empty() }
   claim before Console.print(line) {
     not any Console.print(earlier) returned _ { earlier.lower_ascii() == line.lower_ascii() }
@@ -232,6 +233,10 @@ fn print_names(wanted: Request, is_short: Bool) {
 
       spec before = sieve
       spec full = name
+      prove every other: Text { sieve.blocks(other) == sieve.blocks(other.lower_ascii()) } by {
+        expansion.case_is_ignored(wanted.exclusions, other)
+      }
+
       if sieve.sift(name, is_short) is some(shown) { Console.print(shown) }
       proof one_more_name(before, sieve, made, full, wanted.exclusions, is_short)
       spec made += [full.bytes]
@@ -270,7 +275,7 @@ fn kept_names(wanted: Request, is_short: Bool) -> List<Text> {
 spec fn spares(line: [u8], exclusion_words: [List<u8>]) -> Bool {
   opaque
 
-  every name in names_in(line) { not any_covers(exclusion_words, name) }
+  every name in names_in(line) { not any_word_stands_for(exclusion_words, name) }
 }
 
 fn print_folded(wanted: Request, is_short: Bool, has_steps: Bool) {
@@ -284,8 +289,8 @@ fn print_folded(wanted: Request, is_short: Bool, has_steps: Bool) {
     offered(all_names(wanted.patterns), wanted.exclusions, is_short),
     wanted.exclusions,
   )
-  prove every name in kept { not any_covers(wanted.exclusion_words, name) } by {
-    request.covers_as_parsed(wanted.exclusion_words, wanted.exclusions, name)
+  prove every name in kept { not any_word_stands_for(wanted.exclusion_words, name) } by {
+    request.same_once_parsed(wanted.exclusion_words, wanted.exclusions, name)
   }
 
   names = kept_names(wanted, is_short)
@@ -323,7 +328,7 @@ fn run(options: Options) {
 
   // No name is printed that the user excluded, however the exclusion was given.
   claim before Console.print(name) {
-    options.fold or not any_covers(written_exclusions(options, input_lines()), name)
+    options.fold or not any_word_stands_for(written_exclusions(options, input_lines()), name)
   }
 
   // A folded line can be given back to the command, and stands for no name that the user excluded.
@@ -359,8 +364,8 @@ fn run(options: Options) {
   claim if succeeds and not options.short {
     every name: Text {
       has_in_any_case(printed_names(options), name)
-        == (any_covers(written_patterns(options, input_lines()), name)
-          and not any_covers(written_exclusions(options, input_lines()), name))
+        == (any_word_stands_for(written_patterns(options, input_lines()), name)
+          and not any_word_stands_for(written_exclusions(options, input_lines()), name))
     }
   }
 
@@ -403,13 +408,14 @@ fn run(options: Options) {
       == if options.short {
         is_wanted_short(name, all_names(wanted.patterns), wanted.exclusions)
       } else {
-        any_covers(wanted.pattern_words(), name) and not any_covers(wanted.exclusion_words, name)
+        any_word_stands_for(wanted.pattern_words(), name)
+          and not any_word_stands_for(wanted.exclusion_words, name)
       }
   } by {
     sieve.shortened_has(all_names(wanted.patterns), wanted.exclusions, name)
     sieve.sifted_has(wanted.patterns, wanted.exclusions, name)
-    request.covers_as_parsed(wanted.pattern_words(), wanted.patterns, name)
-    request.covers_as_parsed(wanted.exclusion_words, wanted.exclusions, name)
+    request.same_once_parsed(wanted.pattern_words(), wanted.patterns, name)
+    request.same_once_parsed(wanted.exclusion_words, wanted.exclusions, name)
   }
 }
 

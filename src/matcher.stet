@@ -4,7 +4,7 @@
 part proofs/matcher
 
 import ./junction { Junction, Move }
-import ./matching { stands_for }
+import ./meaning { any_stands_for }
 import ./routes { Place, Routes }
 import ./syntax { Node }
 
@@ -46,10 +46,6 @@ type Stop {
 
 // A state that the name has reached, and how much of the name that took.
 data Visit { state: Size, from: Size }
-
-pub spec fn any_stands_for(patterns: [Node], name: [u8]) -> Bool {
-  any pattern in patterns { stands_for(pattern, name) }
-}
 
 pub fn Matcher.new(patterns: [Node]) -> Matcher {
   claim identical(result.patterns, patterns)

@@ -3,19 +3,18 @@
 part proofs/odometer
 
 import ./expansion { all_names, joined_names, names_of, pairs }
+import ./ranges { Number }
 import ./sizes { exact_product, exact_size, exact_total }
 import ./syntax { Node }
 
 // The choice that a bracket is on, or the number that a range is on.
 data Dial { position: u64, count: u64 }
 
-spec data Count { value: Int }
-
 pub type Odometer {
   pub readonly pattern: read Node,
   dials: List<Dial> = [],  // One for each bracket and range in the next name, from left to right.
   is_done: Bool = false,
-  made: ProofOnly<Count> = proof_only(Count { value: 0 }),  // How many names it has given.
+  made: ProofOnly<Number> = proof_only(Number { value: 0 }),  // How many names it has given.
 }
   claim 0 <= @made.value <= exact_size(@pattern)
     and @is_done == (@made.value == exact_size(@pattern))
@@ -51,7 +50,7 @@ pub Odometer is Iterator {
     spell(@pattern, edit @dials, edit dials_read, edit name)
     advance(edit @dials)
     @is_done = @dials.is_empty()
-    @made = proof_only(Count { value: @made.value + 1 })
+    @made = proof_only(Number { value: @made.value + 1 })
     name
   }
 }

@@ -11,7 +11,7 @@ pub type Range {
 }
   claim @first.value() <= @last.value() and @step.value() > 0
 
-// Lets a claim be about every number, however large.
+// A number of any size, for a claim to range over or a proof to keep.
 pub spec data Number { value: Int }
 
 // How many of first, first + step, first + 2 * step and so on aren't past the last.

@@ -1,6 +1,6 @@
 // Gathers the patterns and exclusions of one run.
 import ./expansion { has_leading_dash, names_of }
-import ./matching
+import ./meaning { any_stands_for, stands_for }
 import ./messages { Source }
 import ./sizes { Limit, TooLarge }
 import ./syntax { Node }
@@ -32,11 +32,9 @@ pub spec fn has_mistake(words: [List<u8>]) -> Bool {
 }
 
 // Whether one of the words is a pattern that stands for the name.
-pub spec fn any_covers(words: [List<u8>], name: [u8]) -> Bool {
+pub spec fn any_word_stands_for(words: [List<u8>], name: [u8]) -> Bool {
   any word in words {
-    any node: Node {
-      reads_as(word, node) and matching.stands_for(node, name.lower_ascii())
-    }
+    any node: Node { reads_as(word, node) and stands_for(node, name) }
   }
 }
 
@@ -164,8 +162,8 @@ fn parse(source: Source) -> Node {
   syntax.parse(source.text) catch found { fail Refusal.malformed(messages.mistake(source, found)) }
 }
 
-pub proof fn covers_as_parsed(words: [List<u8>], nodes: [Node], name: [u8]) {
+// Words stand for just what the patterns that they were read as do.
+pub proof fn same_once_parsed(words: [List<u8>], nodes: [Node], name: [u8]) {
   require all_read_as(words, nodes)
-  claim any_covers(words, name)
-    == any node in nodes { matching.stands_for(node, name.lower_ascii()) }
+  claim any_word_stands_for(words, name) == any_stands_for(nodes, name)
 }

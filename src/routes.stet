@@ -2,7 +2,7 @@
 // first step spells that name. So all that's left to match of a pattern is known from one place.
 part proofs/routes
 
-import ./matching { parts_span, spans, stands_for }
+import ./meaning { any_stands_for, parts_span, spans }
 import ./ranges { Range }
 import ./syntax { Node }
 
@@ -38,8 +38,7 @@ pub spec fn has_at(name: [u8], from: Int, text: [u8]) -> Bool {
 
 pub fn Routes.new(patterns: [Node]) -> Routes {
   claim every name: List<u8> {
-    result.any_spells(result.starts, name, 0)
-      == any pattern in patterns { stands_for(pattern, name) }
+    result.any_spells(result.starts, name, 0) == any_stands_for(patterns, name)
   }
 
   var steps = Set<Step>()

@@ -1,7 +1,7 @@
 // Decides which names are printed. As in DNS, names that differ only in case are the same machine.
 import ./expansion { all_names, has_in_any_case, names_of }
 import ./listing
-import ./matching
+import ./meaning { any_stands_for, stands_for }
 import ./odometer { Odometer }
 import ./shortening { short_of, shorten }
 import ./syntax { Node }
@@ -14,17 +14,13 @@ pub type Sieve {
   unlisted: Tiers,  // The other exclusions.
 }
 
-pub spec fn is_excluded(name: [u8], exclusions: [Node]) -> Bool {
-  any exclusion in exclusions { matching.stands_for(exclusion, name.lower_ascii()) }
-}
-
 // The names that should be printed: each one where it first comes up, unless it's excluded.
 pub spec fn sifted(names: [List<u8>], exclusions: [Node]) -> [List<u8>] {
   claim result.size <= names.size
 
   name = names.last() else return []
   earlier = names[..names.size - 1]
-  is_dropped = is_excluded(name, exclusions) or has_in_any_case(earlier, name)
+  is_dropped = any_stands_for(exclusions, name) or has_in_any_case(earlier, name)
   sifted(earlier, exclusions) + if is_dropped { [] } else { [name] }
 }
 
@@ -33,7 +29,7 @@ pub spec fn offered(names: [List<u8>], exclusions: [Node], is_short: Bool) -> [L
   claim result.size <= names.size
 
   if not is_short { return names }
-  names.filter(name => not is_excluded(name, exclusions)).map(name => short_of(name))
+  names.filter(name => not any_stands_for(exclusions, name)).map(name => short_of(name))
 }
 
 // What's printed for these names.
@@ -43,19 +39,19 @@ pub spec fn passed(names: [List<u8>], exclusions: [Node], is_short: Bool) -> [Li
 
 // Whether this is short for one of the names, and neither it nor that name is excluded.
 pub spec fn is_wanted_short(short: [u8], names: [List<u8>], exclusions: [Node]) -> Bool {
-  not is_excluded(short, exclusions) and any full in names {
-    short.equals_no_case_ascii(short_of(full)) and not is_excluded(full, exclusions)
+  not any_stands_for(exclusions, short) and any full in names {
+    short.equals_no_case_ascii(short_of(full)) and not any_stands_for(exclusions, full)
   }
 }
 
 pub spec fn Sieve.blocks(self, name: Str) -> Bool {
-  @spent.has(name.lower_ascii()) or @unlisted.stand_for(name.lower_ascii())
+  @spent.has(name.lower_ascii()) or any_stands_for(@unlisted.patterns, name)
 }
 
 // Whether the sieve is just as it should be after it has been given these names.
 pub spec fn Sieve.has_seen(self, names: [List<u8>], exclusions: [Node]) -> Bool {
   every name: Text {
-    @blocks(name) == (is_excluded(name, exclusions) or has_in_any_case(names, name))
+    @blocks(name) == (any_stands_for(exclusions, name) or has_in_any_case(names, name))
   }
 }
 
@@ -79,15 +75,15 @@ pub spec fn Sieve.follows(self, earlier: Sieve, name: Str, is_short: Bool) -> Bo
 
 // `name_count` is how many names it will be given, and only affects its speed.
 pub fn Sieve.new(exclusions: [Node], name_count: Int) -> Sieve {
-  claim every name: Text { result.blocks(name) == is_excluded(name, exclusions) }
+  claim every name: Text { result.blocks(name) == any_stands_for(exclusions, name) }
 
   to_list = listing.choose(exclusions, name_count)
   var spent = Set<Text>(), unlisted = List<Node>()
   for at, exclusion in exclusions {
     // An exclusion blocks the same names whichever way it's kept.
     invariant every name: Text {
-      (spent.has(name.lower_ascii()) or is_excluded(name, unlisted))
-        == is_excluded(name, exclusions[..at])
+      (spent.has(name.lower_ascii()) or any_stands_for(unlisted, name))
+        == any_stands_for(exclusions[..at], name)
     }
 
     if to_list.has(at) { add_names(exclusion, edit spent) } else { unlisted.push(exclusion) }
@@ -99,7 +95,7 @@ pub fn Sieve.new(exclusions: [Node], name_count: Int) -> Sieve {
 fn add_names(exclusion: Node, edit spent: Set<Text>) {
   claim every name: Text {
     spent.has(name.lower_ascii())
-      == ((old spent).has(name.lower_ascii()) or matching.stands_for(exclusion, name.lower_ascii()))
+      == ((old spent).has(name.lower_ascii()) or stands_for(exclusion, name))
   }
 
   spec var made = List<List<u8>>()
@@ -107,22 +103,19 @@ fn add_names(exclusion: Node, edit spent: Set<Text>) {
     invariant made + _rest.remaining() == names_of(exclusion)
     invariant every name: Text {
       spent.has(name.lower_ascii())
-        == ((old spent).has(name.lower_ascii()) or has_in_any_case(made, name.lower_ascii()))
+        == ((old spent).has(name.lower_ascii()) or has_in_any_case(made, name))
     }
 
     prove every name: Text {
-      name.lower_ascii().equals_no_case_ascii(listed)
-        == (name.lower_ascii() == listed.lower_ascii())
+      name.equals_no_case_ascii(listed) == (name.lower_ascii() == listed.lower_ascii())
     }
 
     spent.put(listed.lower_ascii())
     spec made += [listed.bytes]
   }
 
-  prove every name: Text {
-    matching.stands_for(exclusion, name.lower_ascii()) == has_in_any_case(made, name.lower_ascii())
-  } by {
-    expansion.matches_its_names(exclusion, name.lower_ascii())
+  prove every name: Text { stands_for(exclusion, name) == has_in_any_case(made, name) } by {
+    expansion.matches_its_names(exclusion, name)
   }
 }
 
@@ -142,8 +135,9 @@ fn Sieve.would_refuse(edit self, name: Str) -> Bool {
   claim result == @blocks(name)
   claim every other: Text { @blocks(other) == (old self).blocks(other) }
 
+  proof expansion.case_is_ignored(@unlisted.patterns, name)
   key = name.lower_ascii()
-  @spent.has(key) or @unlisted.any_matches(key)
+  @spent.has(key) or @unlisted.matches(key)
 }
 
 // Returns true the first time that it's given a name, unless that name is excluded.
@@ -153,8 +147,9 @@ fn Sieve.admit(edit self, name: Str) -> Bool {
     @blocks(other) == ((old self).blocks(other) or other.lower_ascii() == name.lower_ascii())
   }
 
+  proof expansion.case_is_ignored(@unlisted.patterns, name)
   key = name.lower_ascii()
-  if @unlisted.any_matches(key) { return false }
+  if @unlisted.matches(key) { return false }
   @spent.put(key)
 }
 
@@ -178,7 +173,7 @@ pub proof fn one_more_name(
       + if earlier.lets_pass(name, is_short) { [shown_as(name, is_short).bytes] } else { [] }
 
   shown = shown_as(name, is_short)
-  if is_short and is_excluded(name, exclusions) {
+  if is_short and any_stands_for(exclusions, name) {
     prove offered(more, exclusions, is_short) == seen
   } else {
     prove offered(more, exclusions, is_short) == seen + [shown.bytes]
@@ -193,26 +188,22 @@ pub proof fn one_more_name(
     prove every other: Text {
       other.equals_no_case_ascii(shown) == (other.lower_ascii() == shown.lower_ascii())
     }
+
+    prove every other: Text {
+      any_stands_for(exclusions, other.lower_ascii()) == any_stands_for(exclusions, other)
+    } by {
+      expansion.case_is_ignored(exclusions, other)
+    }
   }
 }
 
 // Sifting leaves just the names that a pattern matches and no exclusion does.
 pub proof fn sifted_has(patterns: [Node], exclusions: [Node], name: [u8]) {
-  spec lower = name.lower_ascii()
   claim has_in_any_case(sifted(all_names(patterns), exclusions), name)
-    == (not is_excluded(name, exclusions)
-      and any pattern in patterns { matching.stands_for(pattern, lower) })
+    == (any_stands_for(patterns, name) and not any_stands_for(exclusions, name))
 
   only_exclusions_drop(all_names(patterns), exclusions, name)
-  prove every listed in all_names(patterns) {
-    name.equals_no_case_ascii(listed) == lower.equals_no_case_ascii(listed)
-  }
-
-  prove every pattern in patterns {
-    matching.stands_for(pattern, lower) == has_in_any_case(names_of(pattern), lower)
-  } by {
-    expansion.matches_its_names(pattern, lower)
-  }
+  expansion.match_their_names(patterns, name)
 }
 
 pub proof fn shortened_has(names: [List<u8>], exclusions: [Node], name: [u8]) {
@@ -225,7 +216,7 @@ pub proof fn shortened_has(names: [List<u8>], exclusions: [Node], name: [u8]) {
 // Sifting leaves no name that's excluded, and no machine twice.
 pub proof fn sifted_is_clean(names: [List<u8>], exclusions: [Node]) {
   claim every name in sifted(names, exclusions) {
-    names.has(name) and not is_excluded(name, exclusions)
+    names.has(name) and not any_stands_for(exclusions, name)
   }
 
   claim sifted(names, exclusions).all_distinct(name => name.lower_ascii())
@@ -235,10 +226,12 @@ pub proof fn sifted_is_clean(names: [List<u8>], exclusions: [Node]) {
 
 proof fn only_exclusions_drop(names: [List<u8>], exclusions: [Node], name: [u8]) {
   claim has_in_any_case(sifted(names, exclusions), name)
-    == (has_in_any_case(names, name) and not is_excluded(name, exclusions))
+    == (has_in_any_case(names, name) and not any_stands_for(exclusions, name))
 
   if names.last() is some(last) {
     only_exclusions_drop(names[..names.size - 1], exclusions, name)
+    expansion.case_is_ignored(exclusions, name)
+    expansion.case_is_ignored(exclusions, last)
     prove name.equals_no_case_ascii(last) == (name.lower_ascii() == last.lower_ascii())
   }
 }

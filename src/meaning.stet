@@ -1,8 +1,15 @@
-// Defines which names a pattern stands for, for claims to use. None of this is built.
+// Defines which names a pattern stands for, for claims to use. None of this is built, and the code
+// that matches names is proved to agree with it.
 import ./syntax { Node }
 
 // What a pattern means: whether the name is one of those that it stands for, ignoring case.
 pub spec fn stands_for(pattern: Node, name: [u8]) -> Bool { spans(pattern, name, 0, name.size) }
+
+// Whether one of the patterns stands for the name. Said of exclusions, it means that the name is
+// excluded.
+pub spec fn any_stands_for(patterns: [Node], name: [u8]) -> Bool {
+  any pattern in patterns { stands_for(pattern, name) }
+}
 
 // Whether the node stands for name[from..to].
 pub spec fn spans(node: Node, name: [u8], from: Int, to: Int) -> Bool {
