@@ -7,7 +7,8 @@ import ./meaning { any_stands_for }
 import ./odometer { Odometer }
 import ./readback { is_one_pattern, names_in, names_in_all }
 import ./request { Refusal, Request, Role, any_word_stands_for, has_mistake }
-import ./sieve { Sieve, is_wanted_short, offered, one_more_name, passed }
+import ./selection { candidates, is_wanted_short, names_to_print }
+import ./sieve { Sieve, one_more_name }
 import ./sizes { Limit }
 import ./words { exclusions_in_all, patterns_in_all, words_in_all }
 
@@ -209,7 +210,7 @@ fn read_input(role: Role, edit wanted: Request, if_terminal: Str) {
 spec fn printed_lines() -> [List<u8>] { Console.print.calls.map(call => call.args.t.bytes) }
 
 fn print_names(wanted: Request, is_short: Bool) {
-  claim printed_lines() == passed(all_names(wanted.patterns), wanted.exclusions, is_short)
+  claim printed_lines() == names_to_print(all_names(wanted.patterns), wanted.exclusions, is_short)
   claim before Console.print(line) { not any_stands_for(wanted.exclusions, line) }
   claim before Console.print(line) { not line.starts_with("-") and not line.is_empty() }
   claim before Console.print(line) {
@@ -220,15 +221,15 @@ fn print_names(wanted: Request, is_short: Bool) {
   var sieve = Sieve(wanted.exclusions, wanted.name_count())
   for at, pattern in wanted.patterns {
     invariant made == all_names(wanted.patterns[..at])
-    invariant sieve.has_seen(offered(made, wanted.exclusions, is_short), wanted.exclusions)
-    invariant printed_lines() == passed(made, wanted.exclusions, is_short)
+    invariant sieve.has_seen(candidates(made, wanted.exclusions, is_short), wanted.exclusions)
+    invariant printed_lines() == names_to_print(made, wanted.exclusions, is_short)
     invariant every Console.print(earlier) returned _ { sieve.blocks(earlier) }
 
     for name in Odometer(pattern) {
       invariant made + _rest.remaining() == all_names(wanted.patterns[..at + 1])
       invariant not has_leading_dash(_rest.remaining()) and not _rest.remaining().has([])
-      invariant sieve.has_seen(offered(made, wanted.exclusions, is_short), wanted.exclusions)
-      invariant printed_lines() == passed(made, wanted.exclusions, is_short)
+      invariant sieve.has_seen(candidates(made, wanted.exclusions, is_short), wanted.exclusions)
+      invariant printed_lines() == names_to_print(made, wanted.exclusions, is_short)
       invariant every Console.print(earlier) returned _ { sieve.blocks(earlier) }
 
       spec before = sieve
@@ -246,19 +247,19 @@ fn print_names(wanted: Request, is_short: Bool) {
 
 // The names that `print_names` would print.
 fn kept_names(wanted: Request, is_short: Bool) -> List<Text> {
-  claim result == passed(all_names(wanted.patterns), wanted.exclusions, is_short)
+  claim result == names_to_print(all_names(wanted.patterns), wanted.exclusions, is_short)
 
   spec var made = List<List<u8>>()
   var names = List<Text>(), sieve = Sieve(wanted.exclusions, wanted.name_count())
   for at, pattern in wanted.patterns {
     invariant made == all_names(wanted.patterns[..at])
-    invariant sieve.has_seen(offered(made, wanted.exclusions, is_short), wanted.exclusions)
-      and names == passed(made, wanted.exclusions, is_short)
+    invariant sieve.has_seen(candidates(made, wanted.exclusions, is_short), wanted.exclusions)
+      and names == names_to_print(made, wanted.exclusions, is_short)
 
     for name in Odometer(pattern) {
       invariant made + _rest.remaining() == all_names(wanted.patterns[..at + 1])
-      invariant sieve.has_seen(offered(made, wanted.exclusions, is_short), wanted.exclusions)
-        and names == passed(made, wanted.exclusions, is_short)
+      invariant sieve.has_seen(candidates(made, wanted.exclusions, is_short), wanted.exclusions)
+        and names == names_to_print(made, wanted.exclusions, is_short)
 
       spec before = sieve
       spec full = name
@@ -279,16 +280,13 @@ spec fn spares(line: [u8], exclusion_words: [List<u8>]) -> Bool {
 }
 
 fn print_folded(wanted: Request, is_short: Bool, has_steps: Bool) {
-  spec kept = passed(all_names(wanted.patterns), wanted.exclusions, is_short)
+  spec kept = names_to_print(all_names(wanted.patterns), wanted.exclusions, is_short)
   claim is_permutation(names_in_all(printed_lines()), kept)
   claim before Console.print(line) {
     is_one_pattern(line) and spares(line, wanted.exclusion_words)
   }
 
-  proof sieve.sifted_is_clean(
-    offered(all_names(wanted.patterns), wanted.exclusions, is_short),
-    wanted.exclusions,
-  )
+  proof selection.has_no_unwanted_name(all_names(wanted.patterns), wanted.exclusions, is_short)
   prove every name in kept { not any_word_stands_for(wanted.exclusion_words, name) } by {
     request.same_once_parsed(wanted.exclusion_words, wanted.exclusions, name)
   }
@@ -348,7 +346,7 @@ fn run(options: Options) {
   claim every read_request(_) returned wanted {
     is_as_written(wanted, options)
       and if all_names(wanted.patterns).size <= options.limit {
-        kept = passed(all_names(wanted.patterns), wanted.exclusions, options.short)
+        kept = names_to_print(all_names(wanted.patterns), wanted.exclusions, options.short)
         succeeds
           and if options.fold {
             is_permutation(printed_names(options), kept)
@@ -388,11 +386,8 @@ fn run(options: Options) {
   proof expansion.total_counts_names(wanted.patterns, wanted.patterns.size)
   wanted.check_size(options.limit)
 
-  spec kept = passed(all_names(wanted.patterns), wanted.exclusions, options.short)
-  proof sieve.sifted_is_clean(
-    offered(all_names(wanted.patterns), wanted.exclusions, options.short),
-    wanted.exclusions,
-  )
+  spec kept = names_to_print(all_names(wanted.patterns), wanted.exclusions, options.short)
+  proof selection.has_no_unwanted_name(all_names(wanted.patterns), wanted.exclusions, options.short)
 
   if options.fold {
     print_folded(wanted, options.short, options.steps)
@@ -412,8 +407,8 @@ fn run(options: Options) {
           and not any_word_stands_for(wanted.exclusion_words, name)
       }
   } by {
-    sieve.shortened_has(all_names(wanted.patterns), wanted.exclusions, name)
-    sieve.sifted_has(wanted.patterns, wanted.exclusions, name)
+    selection.has_wanted_short_names(all_names(wanted.patterns), wanted.exclusions, name)
+    selection.has_wanted_names(wanted.patterns, wanted.exclusions, name)
     request.same_once_parsed(wanted.pattern_words(), wanted.patterns, name)
     request.same_once_parsed(wanted.exclusion_words, wanted.exclusions, name)
   }

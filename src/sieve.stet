@@ -1,8 +1,11 @@
 // Decides which names are printed. As in DNS, names that differ only in case are the same machine.
-import ./expansion { all_names, has_in_any_case, names_of }
+part proofs/sieve
+
+import ./expansion { has_in_any_case, names_of }
 import ./listing
 import ./meaning { any_stands_for, stands_for }
 import ./odometer { Odometer }
+import ./selection { candidates, names_to_print }
 import ./shortening { short_of, shorten }
 import ./syntax { Node }
 import ./tiers { Tiers }
@@ -12,36 +15,6 @@ pub type Sieve {
   // out here too, so that a long list of them costs one lookup for each name.
   spent: Set<Text>,
   unlisted: Tiers,  // The other exclusions.
-}
-
-// The names that should be printed: each one where it first comes up, unless it's excluded.
-pub spec fn sifted(names: [List<u8>], exclusions: [Node]) -> [List<u8>] {
-  claim result.size <= names.size
-
-  name = names.last() else return []
-  earlier = names[..names.size - 1]
-  is_dropped = any_stands_for(exclusions, name) or has_in_any_case(earlier, name)
-  sifted(earlier, exclusions) + if is_dropped { [] } else { [name] }
-}
-
-// The names that are sifted. With --short, those are the short names of all that aren't excluded.
-pub spec fn offered(names: [List<u8>], exclusions: [Node], is_short: Bool) -> [List<u8>] {
-  claim result.size <= names.size
-
-  if not is_short { return names }
-  names.filter(name => not any_stands_for(exclusions, name)).map(name => short_of(name))
-}
-
-// What's printed for these names.
-pub spec fn passed(names: [List<u8>], exclusions: [Node], is_short: Bool) -> [List<u8>] {
-  sifted(offered(names, exclusions, is_short), exclusions)
-}
-
-// Whether this is short for one of the names, and neither it nor that name is excluded.
-pub spec fn is_wanted_short(short: [u8], names: [List<u8>], exclusions: [Node]) -> Bool {
-  not any_stands_for(exclusions, short) and any full in names {
-    short.equals_no_case_ascii(short_of(full)) and not any_stands_for(exclusions, full)
-  }
 }
 
 pub spec fn Sieve.blocks(self, name: Str) -> Bool {
@@ -151,87 +124,4 @@ fn Sieve.admit(edit self, name: Str) -> Bool {
   key = name.lower_ascii()
   if @unlisted.matches(key) { return false }
   @spent.put(key)
-}
-
-// Sifting one more name keeps the sieve right, and gives what should be printed for it.
-pub proof fn one_more_name(
-  earlier: Sieve,
-  later: Sieve,
-  names: [List<u8>],
-  name: Str,
-  exclusions: [Node],
-  is_short: Bool,
-) {
-  spec seen = offered(names, exclusions, is_short)
-  spec more = names + [name.bytes]
-
-  require earlier.has_seen(seen, exclusions), later.follows(earlier, name, is_short)
-
-  claim later.has_seen(offered(more, exclusions, is_short), exclusions)
-  claim passed(more, exclusions, is_short)
-    == passed(names, exclusions, is_short)
-      + if earlier.lets_pass(name, is_short) { [shown_as(name, is_short).bytes] } else { [] }
-
-  shown = shown_as(name, is_short)
-  if is_short and any_stands_for(exclusions, name) {
-    prove offered(more, exclusions, is_short) == seen
-  } else {
-    prove offered(more, exclusions, is_short) == seen + [shown.bytes]
-
-    // A full name that's found among the short ones is its own short name, and so is a repeat.
-    prove every full in names {
-      if name.equals_no_case_ascii(short_of(full)) { short_of(name) == name.bytes }
-    }
-
-    prove if has_in_any_case(seen, name) { shown == name }
-    prove earlier.lets_pass(name, is_short) == not earlier.blocks(shown)
-    prove every other: Text {
-      other.equals_no_case_ascii(shown) == (other.lower_ascii() == shown.lower_ascii())
-    }
-
-    prove every other: Text {
-      any_stands_for(exclusions, other.lower_ascii()) == any_stands_for(exclusions, other)
-    } by {
-      expansion.case_is_ignored(exclusions, other)
-    }
-  }
-}
-
-// Sifting leaves just the names that a pattern matches and no exclusion does.
-pub proof fn sifted_has(patterns: [Node], exclusions: [Node], name: [u8]) {
-  claim has_in_any_case(sifted(all_names(patterns), exclusions), name)
-    == (any_stands_for(patterns, name) and not any_stands_for(exclusions, name))
-
-  only_exclusions_drop(all_names(patterns), exclusions, name)
-  expansion.match_their_names(patterns, name)
-}
-
-pub proof fn shortened_has(names: [List<u8>], exclusions: [Node], name: [u8]) {
-  claim has_in_any_case(passed(names, exclusions, true), name)
-    == is_wanted_short(name, names, exclusions)
-
-  only_exclusions_drop(offered(names, exclusions, true), exclusions, name)
-}
-
-// Sifting leaves no name that's excluded, and no machine twice.
-pub proof fn sifted_is_clean(names: [List<u8>], exclusions: [Node]) {
-  claim every name in sifted(names, exclusions) {
-    names.has(name) and not any_stands_for(exclusions, name)
-  }
-
-  claim sifted(names, exclusions).all_distinct(name => name.lower_ascii())
-
-  if names.last() is some(last) { sifted_is_clean(names[..names.size - 1], exclusions) }
-}
-
-proof fn only_exclusions_drop(names: [List<u8>], exclusions: [Node], name: [u8]) {
-  claim has_in_any_case(sifted(names, exclusions), name)
-    == (has_in_any_case(names, name) and not any_stands_for(exclusions, name))
-
-  if names.last() is some(last) {
-    only_exclusions_drop(names[..names.size - 1], exclusions, name)
-    expansion.case_is_ignored(exclusions, name)
-    expansion.case_is_ignored(exclusions, last)
-    prove name.equals_no_case_ascii(last) == (name.lower_ascii() == last.lower_ascii())
-  }
 }

@@ -1,0 +1,49 @@
+// Proves that the names to print are the ones that the user wanted, each once.
+part of selection
+
+// Without --short, they're just the names that a pattern stands for and no exclusion does.
+pub proof fn has_wanted_names(patterns: [Node], exclusions: [Node], name: [u8]) {
+  claim has_in_any_case(names_to_print(all_names(patterns), exclusions, false), name)
+    == (any_stands_for(patterns, name) and not any_stands_for(exclusions, name))
+
+  only_exclusions_drop(all_names(patterns), exclusions, name)
+  expansion.match_their_names(patterns, name)
+}
+
+pub proof fn has_wanted_short_names(names: [List<u8>], exclusions: [Node], name: [u8]) {
+  claim has_in_any_case(names_to_print(names, exclusions, true), name)
+    == is_wanted_short(name, names, exclusions)
+
+  only_exclusions_drop(candidates(names, exclusions, true), exclusions, name)
+}
+
+// Each is a candidate that isn't excluded, and no machine is there twice.
+pub proof fn has_no_unwanted_name(names: [List<u8>], exclusions: [Node], is_short: Bool) {
+  claim every name in names_to_print(names, exclusions, is_short) {
+    candidates(names, exclusions, is_short).has(name) and not any_stands_for(exclusions, name)
+  }
+
+  claim names_to_print(names, exclusions, is_short).all_distinct(name => name.lower_ascii())
+
+  all_unwanted_drop(candidates(names, exclusions, is_short), exclusions)
+}
+
+proof fn all_unwanted_drop(names: [List<u8>], exclusions: [Node]) {
+  spec kept = without_repeats_or_excluded(names, exclusions)
+  claim every name in kept { names.has(name) and not any_stands_for(exclusions, name) }
+  claim kept.all_distinct(name => name.lower_ascii())
+
+  if names.last() is some(last) { all_unwanted_drop(names[..names.size - 1], exclusions) }
+}
+
+proof fn only_exclusions_drop(names: [List<u8>], exclusions: [Node], name: [u8]) {
+  claim has_in_any_case(without_repeats_or_excluded(names, exclusions), name)
+    == (has_in_any_case(names, name) and not any_stands_for(exclusions, name))
+
+  if names.last() is some(last) {
+    only_exclusions_drop(names[..names.size - 1], exclusions, name)
+    expansion.case_is_ignored(exclusions, name)
+    expansion.case_is_ignored(exclusions, last)
+    prove name.equals_no_case_ascii(last) == (name.lower_ascii() == last.lower_ascii())
+  }
+}
