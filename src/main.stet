@@ -2,13 +2,11 @@
 import cli
 import io
 import ./expansion { all_names, has_in_any_case, has_leading_dash }
-import ./folding
 import ./meaning { any_stands_for }
-import ./odometer { Odometer }
+import ./output { Output }
 import ./readback { is_one_pattern, names_in, names_in_all }
 import ./request { Refusal, Request, Role, any_word_stands_for, has_mistake }
-import ./selection { candidates, is_wanted_short, names_to_print }
-import ./sieve { Sieve, one_more_name }
+import ./selection { is_wanted_short, names_to_print }
 import ./sizes { Limit }
 import ./words { exclusions_in_all, patterns_in_all, words_in_all }
 
@@ -217,59 +215,15 @@ fn print_names(wanted: Request, is_short: Bool) {
     not any Console.print(earlier) returned _ { earlier.lower_ascii() == line.lower_ascii() }
   }
 
-  spec var made = List<List<u8>>()
-  var sieve = Sieve(wanted.exclusions, wanted.name_count())
-  for at, pattern in wanted.patterns {
-    invariant made == all_names(wanted.patterns[..at])
-    invariant sieve.has_seen(candidates(made, wanted.exclusions, is_short), wanted.exclusions)
-    invariant printed_lines() == names_to_print(made, wanted.exclusions, is_short)
-    invariant every Console.print(earlier) returned _ { sieve.blocks(earlier) }
+  spec kept = names_to_print(all_names(wanted.patterns), wanted.exclusions, is_short)
+  proof selection.has_no_unwanted_name(all_names(wanted.patterns), wanted.exclusions, is_short)
+  prove not has_leading_dash(kept) and not kept.has([])
+  for name in Output(wanted, is_short) {
+    invariant printed_lines() + _rest.remaining() == kept
+    invariant every Console.print(earlier) returned _ { printed_lines().has(earlier.bytes) }
 
-    for name in Odometer(pattern) {
-      invariant made + _rest.remaining() == all_names(wanted.patterns[..at + 1])
-      invariant not has_leading_dash(_rest.remaining()) and not _rest.remaining().has([])
-      invariant sieve.has_seen(candidates(made, wanted.exclusions, is_short), wanted.exclusions)
-      invariant printed_lines() == names_to_print(made, wanted.exclusions, is_short)
-      invariant every Console.print(earlier) returned _ { sieve.blocks(earlier) }
-
-      spec before = sieve
-      spec full = name
-      prove every other: Text { sieve.blocks(other) == sieve.blocks(other.lower_ascii()) } by {
-        expansion.case_is_ignored(wanted.exclusions, other)
-      }
-
-      if sieve.sift(name, is_short) is some(shown) { Console.print(shown) }
-      proof one_more_name(before, sieve, made, full, wanted.exclusions, is_short)
-      spec made += [full.bytes]
-    }
+    Console.print(name)
   }
-}
-
-// The names that `print_names` would print.
-fn kept_names(wanted: Request, is_short: Bool) -> List<Text> {
-  claim result == names_to_print(all_names(wanted.patterns), wanted.exclusions, is_short)
-
-  spec var made = List<List<u8>>()
-  var names = List<Text>(), sieve = Sieve(wanted.exclusions, wanted.name_count())
-  for at, pattern in wanted.patterns {
-    invariant made == all_names(wanted.patterns[..at])
-    invariant sieve.has_seen(candidates(made, wanted.exclusions, is_short), wanted.exclusions)
-      and names == names_to_print(made, wanted.exclusions, is_short)
-
-    for name in Odometer(pattern) {
-      invariant made + _rest.remaining() == all_names(wanted.patterns[..at + 1])
-      invariant sieve.has_seen(candidates(made, wanted.exclusions, is_short), wanted.exclusions)
-        and names == names_to_print(made, wanted.exclusions, is_short)
-
-      spec before = sieve
-      spec full = name
-      if sieve.sift(name, is_short) is some(shown) { names.push(shown) }
-      proof one_more_name(before, sieve, made, full, wanted.exclusions, is_short)
-      spec made += [full.bytes]
-    }
-  }
-
-  names
 }
 
 // Whether the folded line stands for no name that these exclusions cover.
@@ -291,13 +245,7 @@ fn print_folded(wanted: Request, is_short: Bool, has_steps: Bool) {
     request.same_once_parsed(wanted.exclusion_words, wanted.exclusions, name)
   }
 
-  names = kept_names(wanted, is_short)
-  lines = folding.fold(names, has_steps)
-  if not readback.is_faithful(lines, names) { panic("the folded lines don't stand for the names") }
-  prove every line in lines {
-    every name in names_in(line) { kept.has(name) }
-  }
-
+  lines = readback.checked_fold(output.as_list(wanted, is_short), has_steps)
   prove every line in lines { spares(line, wanted.exclusion_words) }
   for line in lines { Console.print(line) }
 }

@@ -1,6 +1,7 @@
 // Reads folded lines as the command would if it were given them, to check that they stand for the
 // right names. The claims about folding rest on this check, and not on how the lines were made.
 import ./expansion { names_of }
+import ./folding
 import ./odometer { Odometer }
 import ./syntax
 import ./words { words_in }
@@ -27,8 +28,20 @@ pub spec fn names_in(line: [u8]) -> [List<u8>] {
 
 pub spec fn names_in_all(lines: [List<u8>]) -> [List<u8>] { lines.flat_map(line => names_in(line)) }
 
+// Folds the names, and panics unless the lines read back as just those names.
+pub fn checked_fold(names: [Text], has_steps: Bool) -> List<Text> {
+  claim is_permutation(names_in_all(result), names)
+  claim every line in result {
+    is_one_pattern(line) and every name in names_in(line) { names.has(name) }
+  }
+
+  lines = folding.fold(names, has_steps)
+  if not is_faithful(lines, names) { panic("the folded lines don't stand for the names") }
+  lines
+}
+
 // Whether the lines stand for each of the names once, exactly as it's spelled, and for no other.
-pub fn is_faithful(lines: [Text], names: [Text]) -> Bool {
+fn is_faithful(lines: [Text], names: [Text]) -> Bool {
   claim if result {
     every line in lines { is_one_pattern(line) }
   }

@@ -1,4 +1,3 @@
-import ./folding
 import ./generators { Block }
 
 const three_names: List<Text> = ["web1", "web2", "db07"]

@@ -11,79 +11,60 @@ import ./syntax { Node }
 import ./tiers { Tiers }
 
 pub type Sieve {
-  // The names that have been admitted, in lower case. The names of the smaller exclusions start
-  // out here too, so that a long list of them costs one lookup for each name.
-  spent: Set<Text>,
+  pub readonly is_short: Bool,
+  pub readonly exclusions: ProofOnly<List<Node>>,
+  pub readonly given: ProofOnly<List<List<u8>>> = proof_only([]),  // The names sifted so far.
+
+  // The names that have been let through, and those of the listed exclusions, in lower case.
+  blocked: Set<Text>,
   unlisted: Tiers,  // The other exclusions.
 }
-
-pub spec fn Sieve.blocks(self, name: Str) -> Bool {
-  @spent.has(name.lower_ascii()) or any_stands_for(@unlisted.patterns, name)
-}
-
-// Whether the sieve is just as it should be after it has been given these names.
-pub spec fn Sieve.has_seen(self, names: [List<u8>], exclusions: [Node]) -> Bool {
-  every name: Text {
-    @blocks(name) == (any_stands_for(exclusions, name) or has_in_any_case(names, name))
+  claim every name: Text {
+    @blocks(name) == is_used_up(name, @given, @exclusions, @is_short)
   }
-}
 
-pub spec fn shown_as(name: Str, is_short: Bool) -> Str {
-  if is_short { shorten(name) } else { name }
-}
-
-pub spec fn Sieve.lets_pass(self, name: Str, is_short: Bool) -> Bool {
-  not @blocks(name) and not @blocks(shown_as(name, is_short))
-}
-
-// Whether this is the earlier sieve after it has sifted the name.
-pub spec fn Sieve.follows(self, earlier: Sieve, name: Str, is_short: Bool) -> Bool {
-  key = shown_as(name, is_short).lower_ascii()
-  every other: Text {
-    @blocks(other)
-      == (earlier.blocks(other)
-        or (earlier.lets_pass(name, is_short) and other.lower_ascii() == key))
-  }
-}
+// What it has let through so far.
+pub spec fn Sieve.output(self) -> [List<u8>] { names_to_print(@given, @exclusions, @is_short) }
 
 // `name_count` is how many names it will be given, and only affects its speed.
-pub fn Sieve.new(exclusions: [Node], name_count: Int) -> Sieve {
-  claim every name: Text { result.blocks(name) == any_stands_for(exclusions, name) }
+pub fn Sieve.new(exclusions: [Node], is_short: Bool, name_count: Int) -> Sieve {
+  claim identical(result.exclusions, exclusions) and result.is_short == is_short
+  claim result.given == []
 
   to_list = listing.choose(exclusions, name_count)
-  var spent = Set<Text>(), unlisted = List<Node>()
+  var blocked = Set<Text>(), unlisted = List<Node>()
   for at, exclusion in exclusions {
     // An exclusion blocks the same names whichever way it's kept.
     invariant every name: Text {
-      (spent.has(name.lower_ascii()) or any_stands_for(unlisted, name))
+      (blocked.has(name.lower_ascii()) or any_stands_for(unlisted, name))
         == any_stands_for(exclusions[..at], name)
     }
 
-    if to_list.has(at) { add_names(exclusion, edit spent) } else { unlisted.push(exclusion) }
+    if to_list.has(at) { add_names(exclusion, edit blocked) } else { unlisted.push(exclusion) }
   }
 
-  Sieve { spent, unlisted: Tiers(unlisted) }
+  Sieve { is_short, exclusions: proof_only(exclusions), blocked, unlisted: Tiers(unlisted) }
 }
 
-fn add_names(exclusion: Node, edit spent: Set<Text>) {
+fn add_names(exclusion: Node, edit blocked: Set<Text>) {
   claim every name: Text {
-    spent.has(name.lower_ascii())
-      == ((old spent).has(name.lower_ascii()) or stands_for(exclusion, name))
+    blocked.has(name.lower_ascii())
+      == ((old blocked).has(name.lower_ascii()) or stands_for(exclusion, name))
   }
 
   spec var made = List<List<u8>>()
   for listed in Odometer(exclusion) {
     invariant made + _rest.remaining() == names_of(exclusion)
     invariant every name: Text {
-      spent.has(name.lower_ascii())
-        == ((old spent).has(name.lower_ascii()) or has_in_any_case(made, name))
+      blocked.has(name.lower_ascii())
+        == ((old blocked).has(name.lower_ascii()) or has_in_any_case(made, name))
     }
 
     prove every name: Text {
       name.equals_no_case_ascii(listed) == (name.lower_ascii() == listed.lower_ascii())
     }
 
-    spent.put(listed.lower_ascii())
+    blocked.put(listed.lower_ascii())
     spec made += [listed.bytes]
   }
 
@@ -92,36 +73,29 @@ fn add_names(exclusion: Node, edit spent: Set<Text>) {
   }
 }
 
-// Returns what to print for the name, if anything. A short name has to get through as well as its
-// full name, since it may be a repeat or be excluded itself.
-pub fn Sieve.sift(edit self, take name: Text, is_short: Bool) -> Text? {
-  claim @follows(old self, old name, is_short)
-  claim (result is not none) == (old self).lets_pass(old name, is_short)
-  claim if result is some(text) { text == shown_as(old name, is_short) }
+// Returns what to print for the name, if anything.
+pub fn Sieve.sift(edit self, take name: Text) -> Text? {
+  claim identical(@exclusions, old @exclusions) and @is_short == old @is_short
+  claim @given == old @given + [(old name).bytes]
+  claim @output() == (old self).output() + if result is some(shown) { [shown.bytes] } else { [] }
 
-  if is_short and @would_refuse(name) { return none }
-  shown: Text = if is_short { shorten(name) } else { name }
-  if @admit(shown) { shown } else { none }
-}
+  spec full = name
+  proof one_more_name(@given, full, @exclusions, @is_short)
+  proof expansion.case_is_ignored(@unlisted.patterns, full)
+  proof expansion.case_is_ignored(@unlisted.patterns, short_of(full))
+  @given = proof_only(@given + [full.bytes])
 
-fn Sieve.would_refuse(edit self, name: Str) -> Bool {
-  claim result == @blocks(name)
-  claim every other: Text { @blocks(other) == (old self).blocks(other) }
-
-  proof expansion.case_is_ignored(@unlisted.patterns, name)
-  key = name.lower_ascii()
-  @spent.has(key) or @unlisted.matches(key)
-}
-
-// Returns true the first time that it's given a name, unless that name is excluded.
-fn Sieve.admit(edit self, name: Str) -> Bool {
-  claim result == not (old self).blocks(name)
-  claim every other: Text {
-    @blocks(other) == ((old self).blocks(other) or other.lower_ascii() == name.lower_ascii())
+  // With --short, an excluded full name is dropped before it's cut. `blocked` also has the short
+  // names that were let through, but it's safe to drop a name that's one of those: it's its own
+  // short name, and so a repeat.
+  if @is_short {
+    full_key = name.lower_ascii()
+    if @blocked.has(full_key) or @unlisted.matches(full_key) { return none }
   }
 
-  proof expansion.case_is_ignored(@unlisted.patterns, name)
-  key = name.lower_ascii()
-  if @unlisted.matches(key) { return false }
-  @spent.put(key)
+  // Here the set comes last, so that a single lookup both tests the name and remembers it. Asking
+  // the set first as well makes a run with a wide exclusion about a tenth slower.
+  shown: Text = if @is_short { shorten(name) } else { name }
+  key = shown.lower_ascii()
+  if not @unlisted.matches(key) and @blocked.put(key) { shown } else { none }
 }

@@ -28,6 +28,24 @@ pub proof fn has_no_unwanted_name(names: [List<u8>], exclusions: [Node], is_shor
   all_unwanted_drop(candidates(names, exclusions, is_short), exclusions)
 }
 
+// Later names don't change what's printed for the earlier ones.
+pub proof fn starts_alike(
+  first: [List<u8>],
+  later: [List<u8>],
+  exclusions: [Node],
+  is_short: Bool,
+) {
+  claim names_to_print(first, exclusions, is_short)
+    .is_prefix_of(names_to_print(first + later, exclusions, is_short))
+
+  if later.last() is some(last) {
+    fewer = later[..later.size - 1]
+    starts_alike(first, fewer, exclusions, is_short)
+    prove candidates(first + later, exclusions, is_short)
+      == candidates(first + fewer, exclusions, is_short) + candidates([last], exclusions, is_short)
+  }
+}
+
 proof fn all_unwanted_drop(names: [List<u8>], exclusions: [Node]) {
   spec kept = without_repeats_or_excluded(names, exclusions)
   claim every name in kept { names.has(name) and not any_stands_for(exclusions, name) }
