@@ -81,12 +81,12 @@ pub fn Request.add(edit self, text: Str, role: Role, line: Int? = none) {
   claim if succeeds { @follows(old self, [text.bytes], role) }
 
   match role {
-    :patterns => @add_patterns(text, line)
-    :exclusions => @add_exclusions(text, line)
+    :patterns => @add_as_patterns(text, line)
+    :exclusions => @add_as_exclusions(text, line)
   }
 }
 
-fn Request.add_patterns(edit self, text: Str, line: Int?) {
+fn Request.add_as_patterns(edit self, text: Str, line: Int?) {
   claim fails == has_mistake(words_in(text))
   claim never fails :too_large(_)
   claim if succeeds {
@@ -102,8 +102,7 @@ fn Request.add_patterns(edit self, text: Str, line: Int?) {
 
     source = Source { text: word.text, line, offset: word.offset }
     if word.text.starts_with("!") {
-      @exclusions.push(parse(source))
-      @exclusion_words = proof_only(@exclusion_words + [word.text.bytes])
+      @add_exclusion(source)
     } else {
       @patterns.push(parse(source))
       @sources.push(source)
@@ -111,16 +110,20 @@ fn Request.add_patterns(edit self, text: Str, line: Int?) {
   }
 }
 
-fn Request.add_exclusions(edit self, text: Str, line: Int?) {
+fn Request.add_as_exclusions(edit self, text: Str, line: Int?) {
   claim fails == has_mistake(words_in(text))
   claim never fails :too_large(_)
   claim @pattern_words() == (old self).pattern_words()
   claim if succeeds { @exclusion_words == old @exclusion_words + words_in(text) }
 
   for word in words.outside_comments(text) {
-    @exclusions.push(parse(Source { text: word.text, line, offset: word.offset }))
-    @exclusion_words = proof_only(@exclusion_words + [word.text.bytes])
+    @add_exclusion(Source { text: word.text, line, offset: word.offset })
   }
+}
+
+fn Request.add_exclusion(edit self, source: Source) {
+  @exclusions.push(parse(source))
+  @exclusion_words = proof_only(@exclusion_words + [source.text.bytes])
 }
 
 pub fn Request.check_size(self, limit: Limit) {
