@@ -3,6 +3,7 @@
 // together, and its junction is built when a name first gets there, and kept for later ones.
 part proofs/matcher
 
+import ./interning { position_of }
 import ./junction { Junction, Move }
 import ./meaning { any_stands_for }
 import ./routes { Place, Routes }
@@ -151,21 +152,12 @@ fn sort_out(routes: Routes, places: [Place], longest: Int) -> (Junction, List<Li
 }
 
 // Returns the position of each branch among the states, and adds those that are new.
-fn positions(branches: [List<Place>], edit states: Set<List<Place>>) -> List<Size> {
+fn positions(take branches: List<List<Place>>, edit states: Set<List<Place>>) -> List<Size> {
   claim (old states).keys().is_prefix_of(states.keys())
-  claim are_positions(result, branches, states.keys())
+  claim are_positions(result, old branches, states.keys())
 
   var targets = List<Size>()
-  for branch in branches { targets.push(position_of(branch, edit states)) }
+  for branch in take branches { targets.push(position_of(branch, edit states)) }
 
   targets
-}
-
-fn position_of(places: List<Place>, edit states: Set<List<Place>>) -> Size {
-  claim (old states).keys().is_prefix_of(states.keys())
-  claim result < states.size and identical(states.keys()[result], places)
-
-  if states.position(places) is some(at) { return at }
-  states.add(places)
-  states.size - 1
 }

@@ -2,6 +2,7 @@
 // first step spells that name. So all that's left to match of a pattern is known from one place.
 part proofs/routes
 
+import ./interning { position_of }
 import ./meaning { any_stands_for, parts_span, spans }
 import ./ranges { Range }
 import ./syntax { Node }
@@ -111,9 +112,7 @@ fn add_step(take step: Step, edit steps: Set<Step>) -> Size {
   claim has_grown((old steps).keys(), steps.keys())
   claim result < steps.size and identical(steps.keys()[result], old step)
 
-  if steps.position(step) is some(at) { return at }
-  steps.put(step)
-  steps.size - 1
+  position_of(step, edit steps)
 }
 
 // What can come next from some places.
