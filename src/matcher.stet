@@ -11,21 +11,28 @@ import ./syntax { Node }
 
 // A long bracket can be in many states, and building it into all of their junctions would take too
 // long. So it's a state of its own, until enough names have come to a junction to pay for that.
+// Each rebuild opens brackets with `rebuild_factor` times as many choices as the last, once the
+// junction has had a visit for each of those choices.
 const most_choices_at_first = 32
-const growth = 4
+const rebuild_factor = 4
 
-// The states are forgotten when they weigh too much. A place weighs 1.
-const branch_weight = 3
-const state_weight = 16
-const least_room = 1_000_000
-const room_per_step = 32
+// Overlapping patterns can have far more states than fit in memory, so the states are forgotten
+// when they outgrow their room. These are rough sizes, for keeping count of that.
+const bytes_per_place = 16
+const bytes_per_branch = 48  // Its label or its group, and its target.
+const bytes_per_state = 256  // Its entry in the set, and its stop.
+
+// The room grows with the routes, so that a long list whose patterns don't overlap keeps all of its
+// states, at about one for each step. The least room lets a few patterns overlap in many ways.
+const least_room_bytes = 16_000_000
+const room_bytes_per_step = 512
 
 pub type Matcher {
   pub readonly patterns: ProofOnly<List<Node>>,
   routes: Routes,
   states: Set<List<Place>>,  // The first is where every name starts.
   stops: List<Stop?>,        // There's one for each state, once it's been built.
-  weight: Int = 0,
+  used_bytes: Int = 0,
 }
   claim every name: List<u8> {
     @routes.any_spells(@routes.starts, name, 0) == any_stands_for(@patterns, name)
@@ -40,7 +47,7 @@ type Stop {
   junction: Junction,
   branches: ProofOnly<List<List<Place>>>,
   targets: List<Size>,  // The position of the state that each branch leads to.
-  longest: Int,         // Brackets with more choices were left unopened.
+  most_choices: Int,    // Brackets with more choices were left unopened.
   has_unopened: Bool,
   visit_count: Int = 0,
 }
@@ -67,7 +74,7 @@ pub fn Matcher.matches(edit self, name: Str) -> Bool {
   claim result == any_stands_for(@patterns, name)
   claim identical(@patterns, old @patterns)
 
-  if @weight > least_room + room_per_step * @routes.step_count() { @forget() }
+  if @used_bytes > least_room_bytes + room_bytes_per_step * @routes.step_count() { @forget() }
 
   // Taking the visits in order brings repeats together, so that each is followed only once.
   var visits = Heap<Visit>()
@@ -109,7 +116,7 @@ fn is_before(a: Visit, b: Visit) -> Bool { (a.from, a.state) < (b.from, b.state)
 fn Matcher.forget(edit self) {
   @states = only(@routes.starts)
   @stops = [none]
-  @weight = 0
+  @used_bytes = 0
 }
 
 // Builds the state's junction if it has none, or if it's time to open longer brackets.
@@ -119,31 +126,35 @@ fn Matcher.prepare(edit self, at: Size) {
 
   edit stop = @stops[at] else return @build(at, most_choices_at_first)
   stop.visit_count += 1
-  longer = growth * stop.longest
-  if stop.has_unopened and stop.visit_count >= longer { @build(at, longer) }
+  more_choices = rebuild_factor * stop.most_choices
+  if stop.has_unopened and stop.visit_count >= more_choices { @build(at, more_choices) }
 }
 
-fn Matcher.build(edit self, at: Size, longest: Int) {
+fn Matcher.build(edit self, at: Size, most_choices: Int) {
   claim identical(@patterns, old @patterns) and identical(@routes, old @routes)
   claim (old @states).keys().is_prefix_of(@states.keys())
 
-  (junction, branches, has_unopened) = sort_out(@routes, @states.key_at(at), longest)
+  (junction, branches, has_unopened) = sort_out(@routes, @states.key_at(at), most_choices)
   spec kept = branches
   targets = positions(branches, edit @states)
-  @weight += branch_weight * targets.size
+  @used_bytes += bytes_per_branch * targets.size
   while @stops.size < @states.size {
-    @weight += state_weight + @states.key_at(@stops.size).size
+    @used_bytes += bytes_per_state + bytes_per_place * @states.key_at(@stops.size).size
     @stops.push(none)
   }
 
-  @stops[at] = Stop { junction, branches: proof_only(kept), targets, longest, has_unopened }
+  @stops[at] = Stop { junction, branches: proof_only(kept), targets, most_choices, has_unopened }
 }
 
 // Returns the junction, its branches, and whether it left any bracket unopened.
-fn sort_out(routes: Routes, places: [Place], longest: Int) -> (Junction, List<List<Place>>, Bool) {
+fn sort_out(
+  routes: Routes,
+  places: [Place],
+  most_choices: Int,
+) -> (Junction, List<List<Place>>, Bool) {
   claim sorts_out(result.0, result.1, routes, places)
 
-  var exits = routes.exits(places, longest)
+  var exits = routes.exits(places, most_choices)
 
   // A bracket's own state has to open it, however long it is.
   if places.size == 1 and exits.unopened == places { exits = routes.exits(places, Int.max_value()) }

@@ -52,7 +52,7 @@ test "the answers are the same before a long bracket is built into a junction, a
 test "the answers are the same after the states have been forgotten" {
   var matcher = Matcher(["a[1-9]x", "b[1-9]y"].map(text => syntax.parse(text)))
   expect matcher.matches("a1x")
-  matcher.weight = 2 * least_room
+  matcher.used_bytes = 2 * least_room_bytes
   expect matcher.matches("b1y") and not matcher.matches("b1x") and matcher.matches("a1x")
-  expect matcher.weight < least_room
+  expect matcher.used_bytes < least_room_bytes
 }

@@ -140,8 +140,8 @@ pub spec fn Routes.any_exit_spells(self, exits: Exits, name: [u8], from: Int) ->
     or any exit in exits.numbers { @spells_number(exit, name, from) }
 }
 
-// Leaves brackets unopened if they have more choices than `longest`.
-pub fn Routes.exits(self, places: [Place], longest: Int) -> Exits {
+// Leaves brackets unopened if they have more than `most_choices`.
+pub fn Routes.exits(self, places: [Place], most_choices: Int) -> Exits {
   claim every name: List<u8> {
     every from in 0..=name.size {
       @any_exit_spells(result, name, from) == @any_spells(places, name, from)
@@ -160,7 +160,7 @@ pub fn Routes.exits(self, places: [Place], longest: Int) -> Exits {
     }
 
     if waiting.peek() != place {
-      add_waiting(@look_into(place, longest, edit exits), edit waiting)
+      add_waiting(@look_into(place, most_choices, edit exits), edit waiting)
     }
   }
 
@@ -168,7 +168,7 @@ pub fn Routes.exits(self, places: [Place], longest: Int) -> Exits {
 }
 
 // Adds the place to the exits, or else returns its choices.
-fn Routes.look_into(self, place: Place, longest: Int, edit exits: Exits) -> List<Place> {
+fn Routes.look_into(self, place: Place, most_choices: Int, edit exits: Exits) -> List<Place> {
   from self
 
   claim every name: List<u8> {
@@ -182,7 +182,7 @@ fn Routes.look_into(self, place: Place, longest: Int, edit exits: Exits) -> List
     :end => exits.is_end = true
     :text(_, _) => exits.texts.push(place)
     :number(range, next) => exits.numbers.push(NumberExit { range, next })
-    :fork(choices) if choices.size > longest => exits.unopened.push(place)
+    :fork(choices) if choices.size > most_choices => exits.unopened.push(place)
     :fork(choices) => return choices.map(step => Place { step })
   }
 

@@ -1,4 +1,19 @@
-// Decides which names are printed. As in DNS, names that differ only in case are the same machine.
+// Decides which names are printed, by dropping repeats and excluded names. As in DNS, names that
+// differ only in case are the same machine.
+//
+// An exclusion can have too many names to expand, and there can be too many exclusions to try one
+// by one. So each is kept in one of two ways, which give the same answers:
+//
+//     sieve                looks a name up in a set, and asks the tiers about it
+//       listing            chooses the exclusions that are expanded into that set
+//       tiers              shares the others out among a few matchers, and tries the smallest first
+//         matcher          follows a name through all of its exclusions at once, state by state
+//           routes         lays those exclusions out as steps; a state is a set of places in them
+//           junction       says where the next part of a name leads from one state
+//             range_index  finds the ranges at a junction that have a number
+//
+// The tiers and the matcher are proved to agree with `any_stands_for` in meaning.stet, and the
+// sieve with `names_to_print` in selection.stet.
 part proofs/sieve
 
 import ./expansion { has_in_any_case, names_of }

@@ -5,7 +5,8 @@ import ./matcher { Matcher }
 import ./meaning { any_stands_for }
 import ./syntax { Node }
 
-const growth = 16
+// The first tier has this many patterns, and each other has this many times as many as the last.
+const tier_factor = 16
 
 pub type Tiers { pub readonly patterns: ProofOnly<List<Node>>, matchers: List<Matcher> }
   claim every name: List<u8> {
@@ -18,7 +19,7 @@ pub fn Tiers.new(patterns: [Node]) -> Tiers {
 
   var matchers = List<Matcher>(), start = 0
   while start < patterns.size {
-    end = min(growth * (start + 1), patterns.size)
+    end = min(tier_factor * (start + 1), patterns.size)
     matchers.push(Matcher(patterns[start..end]))
     start = end
   }
