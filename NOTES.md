@@ -11,8 +11,8 @@ None.
    line. With `--short`, it's printed as its short name, but an address is never cut.
 3. No name comes out twice, whether it's short for several or is in folded lines, and the same
    patterns always give the same order.
-4. A name, or what `--short` leaves of it, is spelled and padded as I wrote it, and `web007` is never
-   taken for `web7`.
+4. A name, or what `--short` leaves of it, is spelled and padded as I wrote it, and `web007` is
+   never taken for `web7`.
 5. If any pattern has a mistake, or my patterns are over the limit, I get an error, and no names or
    folded lines. Over the limit, I'm told at once, however large they are. If they're within it,
    they aren't refused for their size.
@@ -28,9 +28,9 @@ None.
   gives the place and the spelling.
 - A range can't run backward or have a step of 0, and both of its ends have to be able to come out
   as written. So `[08-100]` is fine, and `[1-010]` and `[001-10]` are mistakes.
-- A choice that starts with digits and then `-` or `..`, or is two single letters with a dash between
-  them, has to be a valid range. So `[1-a]` and `[a-f]` are mistakes, while `[1[-]a]`, `[0a-0f]` and
-  `[aa-ac]` are each one name.
+- A choice that starts with digits and then `-` or `..`, or is two single letters with a dash
+  between them, has to be a valid range. So `[1-a]` and `[a-f]` are mistakes, while `[1[-]a]`,
+  `[0a-0f]` and `[aa-ac]` are each one name.
 - `[]` is a mistake, and so are a comma outside a bracket, a `!` inside a pattern, and brackets that
   nest more than 1,000 deep.
 - An argument that starts with a dash and a letter is read as options, unless it comes after `--`.
@@ -39,8 +39,8 @@ None.
 - An argument that's empty, or only a comment, is a list of no patterns, so standard input isn't
   read without a `-`. That doesn't go for `-x`.
 - With no pattern and a terminal for standard input, the command asks for one and exits with 2.
-- A run succeeds, with no warning, even if no name is left, an exclusion matches nothing, `-x -` gets
-  no words, or piped input isn't read.
+- A run succeeds, with no warning, even if no name is left, an exclusion matches nothing, `-x -`
+  gets no words, or piped input isn't read.
 - The limit can be set to any number from 1 to 2^63 - 1.
 - Only the first mistake is reported. One in the options, such as `--steps` without `--fold`, comes
   first, then two purposes for standard input, then the words of `-x`, and then the others.
