@@ -93,9 +93,6 @@ pub proof fn case_is_ignored(patterns: [Node], name: [u8]) {
 
   match_their_names(patterns, name)
   match_their_names(patterns, name.lower_ascii())
-  prove every listed in all_names(patterns) {
-    name.equals_no_case_ascii(listed) == name.lower_ascii().equals_no_case_ascii(listed)
-  }
 }
 
 proof fn spans_its_names(node: Node, name: [u8], from: Int, to: Int) {

@@ -41,8 +41,6 @@ pub proof fn starts_alike(
   if later.last() is some(last) {
     fewer = later[..later.size - 1]
     starts_alike(first, fewer, exclusions, is_short)
-    prove candidates(first + later, exclusions, is_short)
-      == candidates(first + fewer, exclusions, is_short) + candidates([last], exclusions, is_short)
   }
 }
 
@@ -61,7 +59,6 @@ proof fn only_exclusions_drop(names: [List<u8>], exclusions: [Node], name: [u8])
   if names.last() is some(last) {
     only_exclusions_drop(names[..names.size - 1], exclusions, name)
     expansion.case_is_ignored(exclusions, name)
-    expansion.case_is_ignored(exclusions, last)
     prove name.equals_no_case_ascii(last) == (name.lower_ascii() == last.lower_ascii())
   }
 }

@@ -25,9 +25,9 @@ proof fn one_more_name(given: [List<u8>], name: [u8], exclusions: [Node], is_sho
   }
 
   seen = candidates(given, exclusions, is_short)
-  if is_short and any_stands_for(exclusions, name) {
-    prove candidates(more, exclusions, is_short) == seen
-  } else {
+
+  // With --short, an excluded name adds no candidate, and so changes nothing.
+  if not (is_short and any_stands_for(exclusions, name)) {
     prove candidates(more, exclusions, is_short) == seen + [shown]
 
     // A full name that's found among the short ones is its own short name.
@@ -42,10 +42,5 @@ proof fn one_more_name(given: [List<u8>], name: [u8], exclusions: [Node], is_sho
     }
 
     expansion.case_is_ignored(exclusions, shown)
-    prove every other: Text {
-      any_stands_for(exclusions, other.lower_ascii()) == any_stands_for(exclusions, other)
-    } by {
-      expansion.case_is_ignored(exclusions, other)
-    }
   }
 }
